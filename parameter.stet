@@ -1,0 +1,62 @@
+// What an engineer declares: the parameters that a plan varies.
+
+import ./problem { Problem }
+
+pub type Domain = numeric(F64, F64) | logarithmic(F64, F64) | categorical(List<Text>)
+
+pub data Parameter { name: Text, domain: Domain }
+
+// A number from low up to high, whose slices are equally wide.
+pub fn Parameter.numeric(name: Str, low: F64, high: F64) -> Parameter {
+  Parameter { name, domain: :numeric(low, high) }
+}
+
+// A positive number from low up to high, whose slices each span the same ratio.
+pub fn Parameter.logarithmic(name: Str, low: F64, high: F64) -> Parameter {
+  Parameter { name, domain: :logarithmic(low, high) }
+}
+
+// One of several named choices, which have no order.
+pub fn Parameter.categorical(name: Str, take categories: List<Text>) -> Parameter {
+  Parameter { name, domain: :categorical(categories) }
+}
+
+// Fails with the first mistake in the declarations.
+pub fn check_parameters(parameters: [Parameter]) fails Problem {
+  if parameters.is_empty() { fail :no_parameters }
+  if first_repeat(parameters.map(parameter => parameter.name)) is some(name) {
+    fail :repeated_name(name)
+  }
+
+  for parameter in parameters { check_domain(parameter.name, parameter.domain) }
+}
+
+fn check_domain(name: Str, domain: Domain) fails Problem {
+  match domain {
+    :numeric(low, high) => check_bounds(name, low, high)
+    :logarithmic(low, high) => {
+      check_bounds(name, low, high)
+      if low <= 0.0 { fail :not_positive(name) }
+    }
+    :categorical(categories) => {
+      if categories.is_empty() { fail :no_categories(name) }
+
+      // A category that's listed twice would get twice its share of the runs.
+      if first_repeat(categories) is some(category) { fail :repeated_category(name, category) }
+    }
+  }
+}
+
+fn check_bounds(name: Str, low: F64, high: F64) fails Problem {
+  if not (low.is_finite() and high.is_finite() and low < high) { fail :bad_bounds(name) }
+}
+
+fn first_repeat(names: [Text]) -> Text? {
+  var seen = Set<Text>()
+  for name in names {
+    if seen.has(name) { return name }
+    seen.add(name)
+  }
+
+  none
+}

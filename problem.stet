@@ -1,0 +1,22 @@
+// Why the package refused a call. A case's first Text is the name of the parameter at fault.
+
+pub type Problem =
+  | no_parameters
+  | repeated_name(Text)
+  | bad_bounds(Text)
+  | not_positive(Text)
+  | no_categories(Text)
+  | repeated_category(Text, Text)
+
+pub Problem is Shown {
+  fn text(self) -> Text {
+    match self {
+      :no_parameters => "a plan needs at least one parameter"
+      :repeated_name(name) => "two parameters are named {name}"
+      :bad_bounds(name) => "{name} needs finite bounds, with the lower one first"
+      :not_positive(name) => "{name} is logarithmic, so its bounds have to be above zero"
+      :no_categories(name) => "{name} needs at least one category"
+      :repeated_category(name, category) => "{name} lists {category} twice"
+    }
+  }
+}
