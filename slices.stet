@@ -1,0 +1,96 @@
+// Cuts a numeric range into slices, and draws one number from each.
+
+import random { Rng }
+import ./range { Range }
+import ./value { Value }
+
+// Slice i has the numbers from edges[i] up to, but not including, edges[i + 1]. The edges are kept,
+// so that rounding can never leave a doubt about which slice a number is in.
+pub type Slices { pub readonly range: Range, pub readonly edges: List<F64> }
+  claim @edges.size >= 2 and is_rising(@edges)
+  claim @edges[0] == @range.low and @edges[@edges.size - 1] == @range.high
+
+// Returns none if the range is so narrow that floats can't tell that many slices apart.
+pub fn Slices.cut(range: Range, count: Size) -> Slices? {
+  require count >= 1
+  claim if result is some(slices) { slices.count() == count and identical(slices.range, range) }
+
+  edges = List.filled_by(count + 1, index => edge(range, index, count))
+  if rises(edges) { Slices { range, edges } } else { none }
+}
+
+fn edge(range: Range, index: Int, count: Int) -> F64 {
+  if index == 0 { return range.low }
+  if index == count { return range.high }
+  range.number_at(F64(index) / F64(count))
+}
+
+fn rises(edges: [F64]) -> Bool {
+  require edges.size >= 2
+  claim if result { is_rising(edges) }
+
+  for index in 1..edges.size {
+    invariant is_rising(edges[..index])
+
+    if not (edges[index - 1] < edges[index]) { return false }
+  }
+
+  true
+}
+
+pub fn Slices.count(self) -> Size { @edges.size - 1 }
+
+// Returns a number from each slice, in a random order.
+pub fn Slices.draw_all(self, edit rng: Rng) -> List<Value> {
+  claim result.size == @count() and @are_each_used_once(result)
+
+  var values = List<Value>()
+  for slice in 0..@count() {
+    invariant values.size == slice and values.all(value => @spans(value))
+    invariant every other in 0..@count() { @uses_of(other, values) == Int(other < slice) }
+
+    values.push(@draw(slice, edit rng))
+  }
+
+  rng.shuffle(edit values)
+  values
+}
+
+// Returns a number from anywhere in a slice.
+fn Slices.draw(self, slice: Size, edit rng: Rng) -> Value {
+  require slice < @count()
+  claim @spans(result)
+  claim every other in 0..@count() { @holds(other, result) == (other == slice) }
+
+  number = @range.number_at((F64(slice) + rng.float()) / F64(@count()))
+
+  // Rounding can push a number just out of its slice.
+  :number(if @edges[slice] <= number < @edges[slice + 1] { number } else { @edges[slice] })
+}
+
+// The claims are written in terms of these definitions, which are never compiled.
+
+spec fn is_rising(edges: [F64]) -> Bool {
+  every j in 0..edges.size {
+    every i in 0..j { edges[i] < edges[j] }
+  }
+}
+
+pub spec fn Slices.spans(self, value: Value) -> Bool {
+  value is :number(number) and @range.low <= number < @range.high
+}
+
+pub spec fn Slices.holds(self, slice: Int, value: Value) -> Bool {
+  0 <= slice < @edges.size - 1
+    and value is :number(number)
+    and @edges[slice] <= number < @edges[slice + 1]
+}
+
+pub spec fn Slices.uses_of(self, slice: Int, values: [Value]) -> Int {
+  values.count(value => @holds(slice, value))
+}
+
+pub spec fn Slices.are_each_used_once(self, values: [Value]) -> Bool {
+  values.all(value => @spans(value))
+    and every slice in 0..@edges.size - 1 { @uses_of(slice, values) == 1 }
+}

@@ -1,0 +1,35 @@
+import random
+
+fn cut(low: F64, high: F64, count: Size) -> Slices? {
+  Slices.cut(Range { scale: :linear, low, high }, count)
+}
+
+fn sorted_numbers(values: [Value]) -> List<F64> {
+  values.filter_map(value => if value is :number(number) { some(number) } else { none }).sorted()
+}
+
+expect cut(10.0, 20.0, 4)?.edges == [10.0, 12.5, 15.0, 17.5, 20.0]
+
+test "logarithmic slices each span the same ratio" {
+  range = Range { scale: :logarithmic, low: 0.001, high: 10.0 }
+  slices = Slices.cut(range, 4) else panic("the range is wide")
+  for index, edge in [0.001, 0.01, 0.1, 1.0, 10.0] {
+    expect (slices.edges[index] / edge - 1.0).abs() < 1e-14
+  }
+}
+
+test "one number is drawn from each slice" (seed: Int, extra: u8) {
+  var rng = random.new(seed)
+  count = Int(extra) + 1
+  slices = cut(0.0, F64(count), count) else panic("the range is wide")
+  numbers = sorted_numbers(slices.draw_all(edit rng))
+  expect numbers.map(number => number.floor()) == List.filled_by(count, slice => F64(slice))
+}
+
+test "a range of four floats has room for four slices and no more" (seed: Int) {
+  var rng = random.new(seed)
+  step = F64.epsilon()
+  expect cut(1.0, 1.0 + 4.0 * step, 5) is none
+  slices = cut(1.0, 1.0 + 4.0 * step, 4) else panic("there's a float for each slice")
+  expect sorted_numbers(slices.draw_all(edit rng)) == List.filled_by(4, i => 1.0 + F64(i) * step)
+}
