@@ -2,9 +2,54 @@
 
 pub module
 
-import ./parameter
+import random { Rng }
+import ./column { Column }
+import ./parameter { check_parameters }
 import ./problem
+import ./run
+import ./value
 
 pub type Parameter = parameter.Parameter
 pub type Domain = parameter.Domain
 pub type Problem = problem.Problem
+pub type Run = run.Run
+pub type Value = value.Value
+
+// A plan never changes once it's made.
+pub type Plan { pub readonly run_count: Size, columns: List<Column> }
+  claim @run_count >= 1 and every column in @columns { column.values.size == @run_count }
+
+// Makes a plan in which each slice of each numeric range holds one run, and each parameter's
+// categories are used as evenly as they can be.
+pub fn Plan.new(parameters: [Parameter], run_count: Int, edit rng: Rng) -> Plan fails Problem {
+  claim if succeeds { result.run_count == run_count and result.is_for(parameters) }
+
+  check_parameters(parameters)
+  if run_count < 1 { fail :no_runs }
+
+  var columns = List<Column>()
+  for parameter in parameters { columns.push(Column.draw(parameter, run_count, edit rng)) }
+  Plan { run_count, columns }
+}
+
+pub fn Plan.runs(self) -> List<Run> { List.filled_by(@run_count, index => @run(index)) }
+
+// Runs are numbered from 0.
+pub fn Plan.run(self, index: Int) -> Run {
+  require 0 <= index < @run_count
+
+  Run { values: Map.of(@columns, column => (column.parameter.name, column.values[index])) }
+}
+
+// Returns the run_count + 1 edges of a parameter's slices, from its low bound to its high one. A
+// slice includes its lower edge and not its upper one. Returns none unless a numeric or logarithmic
+// parameter has this name.
+pub fn Plan.slice_edges(self, name: Str) -> List<F64>? {
+  column = try @columns.first_where(column => column.parameter.name == name)
+  if column.axis is :slices(slices) { slices.edges } else { none }
+}
+
+pub spec fn Plan.is_for(self, parameters: [Parameter]) -> Bool {
+  @columns.size == parameters.size
+    and every i, column in @columns { identical(column.parameter, parameters[i]) }
+}

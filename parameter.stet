@@ -23,6 +23,10 @@ pub fn Parameter.categorical(name: Str, take categories: List<Text>) -> Paramete
 
 // Fails with the first mistake in the declarations.
 pub fn check_parameters(parameters: [Parameter]) fails Problem {
+  claim if succeeds {
+    parameters.all(parameter => parameter.has_usable_categories())
+  }
+
   if parameters.is_empty() { fail :no_parameters }
   if first_repeat(parameters.map(parameter => parameter.name)) is some(name) {
     fail :repeated_name(name)
@@ -52,11 +56,24 @@ fn check_bounds(name: Str, low: F64, high: F64) fails Problem {
 }
 
 fn first_repeat(names: [Text]) -> Text? {
+  claim (result is none) == names.all_distinct(name => name)
+
   var seen = Set<Text>()
-  for name in names {
+  for at, name in names {
+    invariant every other: Text { seen.has(other) == names[..at].has(other) }
+    invariant names[..at].all_distinct(other => other)
+
     if seen.has(name) { return name }
     seen.add(name)
   }
 
   none
+}
+
+pub spec fn Parameter.has_usable_categories(self) -> Bool {
+  if @domain is :categorical(names) {
+    names.size > 0 and names.all_distinct(name => name)
+  } else {
+    true
+  }
 }

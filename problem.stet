@@ -7,6 +7,10 @@ pub type Problem =
   | not_positive(Text)
   | no_categories(Text)
   | repeated_category(Text, Text)
+  | no_runs
+  | too_narrow(Text, Int)
+  | no_number(Text)
+  | no_category(Text)
 
 pub Problem is Shown {
   fn text(self) -> Text {
@@ -17,6 +21,10 @@ pub Problem is Shown {
       :not_positive(name) => "{name} is logarithmic, so its bounds have to be above zero"
       :no_categories(name) => "{name} needs at least one category"
       :repeated_category(name, category) => "{name} lists {category} twice"
+      :no_runs => "a plan needs at least one run"
+      :too_narrow(name, count) => "the range of {name} is too narrow to cut into {count} slices"
+      :no_number(name) => "the run has no number for {name}"
+      :no_category(name) => "the run has no category for {name}"
     }
   }
 }

@@ -1,0 +1,67 @@
+// Gives numeric and categorical parameters one interface.
+
+import random { Rng }
+import ./categories
+import ./parameter { Parameter }
+import ./problem { Problem }
+import ./range { Range }
+import ./slices { Slices }
+import ./value { Value }
+
+// What a parameter's values have to cover.
+pub type Axis = slices(Slices) | categories(List<Text>)
+
+pub fn Axis.new(parameter: Parameter, run_count: Size) -> Axis fails Problem {
+  require run_count >= 1
+  proved require parameter.has_usable_categories()
+  claim if succeeds { result.suits(parameter, run_count) }
+
+  range = match parameter.domain {
+    :numeric(low, high) => Range { scale: :linear, low, high }
+    :logarithmic(low, high) => Range { scale: :logarithmic, low, high }
+    :categorical(names) => return :categories(names)
+  }
+
+  :slices(Slices.cut(range, run_count) else fail :too_narrow(parameter.name, run_count))
+}
+
+// Returns a value for each run, in a random order.
+pub fn Axis.draw(self, run_count: Size, edit rng: Rng) -> List<Value> {
+  proved require @has_room_for(run_count)
+  claim result.size == run_count and @is_covered_by(result)
+
+  match self {
+    :slices(slices) => slices.draw_all(edit rng)
+    :categories(names) => categories.deal(names, [], run_count, edit rng)
+  }
+}
+
+// The claims are written in terms of these definitions, which are never compiled.
+
+// The rule for a parameter's values: one in each slice, or the categories within one of each other.
+pub spec fn Axis.is_covered_by(self, values: [Value]) -> Bool {
+  match self {
+    :slices(slices) => slices.are_each_used_once(values)
+    :categories(names) => categories.is_balanced(names, values)
+  }
+}
+
+pub spec fn Axis.has_room_for(self, run_count: Int) -> Bool {
+  match self {
+    :slices(slices) => slices.count() == run_count
+    :categories(names) => names.size > 0 and names.all_distinct(name => name)
+  }
+}
+
+// The axis has the range or the categories that were declared.
+pub spec fn Axis.suits(self, parameter: Parameter, run_count: Int) -> Bool {
+  @has_room_for(run_count) and match parameter.domain {
+    :numeric(low, high) => @has_range(Range { scale: :linear, low, high })
+    :logarithmic(low, high) => @has_range(Range { scale: :logarithmic, low, high })
+    :categorical(declared) => self is :categories(names) and names == declared
+  }
+}
+
+spec fn Axis.has_range(self, range: Range) -> Bool {
+  self is :slices(slices) and identical(slices.range, range)
+}

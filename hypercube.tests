@@ -1,0 +1,46 @@
+import random
+import ./model { Kind, RunCount }
+
+fn furnace() -> List<Parameter> {
+  [
+    Parameter.numeric("temperature", 600.0, 900.0),
+    Parameter.logarithmic("cooling rate", 0.01, 100.0),
+    Parameter.categorical("alloy", ["steel", "brass", "bronze"]),
+  ]
+}
+
+fn plan_for(parameters: [Parameter], run_count: Int, seed: Int = 1) -> Plan {
+  var rng = random.new(seed)
+  Plan.new(parameters, run_count, edit rng)
+}
+
+test "a plan covers every parameter" (first: Kind, others: [Kind?; 4], count: RunCount, seed: Int) {
+  parameters = model.parameters_of(first, others)
+  runs = plan_for(parameters, count, seed).runs()
+  expect runs.size == count and model.covers(parameters, runs)
+}
+
+test "the random numbers decide the plan" {
+  expect plan_for(furnace(), 8, seed: 5).runs() == plan_for(furnace(), 8, seed: 5).runs()
+  expect plan_for(furnace(), 8, seed: 5).runs() != plan_for(furnace(), 8, seed: 6).runs()
+}
+
+test "a run has its values in the declared order, and refuses a wrong name or kind" {
+  run = plan_for(furnace(), 3).run(0)
+  expect run.values.keys() == ["temperature", "cooling rate", "alloy"]
+  expect run.number("pressure") fails :no_number("pressure")
+  expect run.number("alloy") fails :no_number("alloy")
+  expect run.category("temperature") fails :no_category("temperature")
+}
+
+test "only a number has slices" {
+  plan = plan_for(furnace(), 3)
+  expect plan.slice_edges("temperature") == [600.0, 700.0, 800.0, 900.0]
+  expect plan.slice_edges("alloy") is none and plan.slice_edges("pressure") is none
+}
+
+test "a plan that can't be made is refused" {
+  expect plan_for(furnace(), each(0, -1)) fails :no_runs
+  expect plan_for([], 4) fails :no_parameters
+  expect plan_for([Parameter.numeric("x", 1e16, 1e16 + 8.0)], 5) fails :too_narrow("x", 5)
+}

@@ -1,0 +1,48 @@
+// A plain reading of the spec, for the tests to judge plans by. It looks only at the declarations
+// and the runs, and calls none of the package's arithmetic.
+
+import ./hypercube { Parameter, Run }
+
+pub type RunCount = Int where 1 <= it <= 16
+pub type Kind = numeric | logarithmic | two_categories | five_categories
+
+// One parameter of the first kind, and one for each of the others that's there.
+pub fn parameters_of(first: Kind, others: [Kind?; 4]) -> List<Parameter> {
+  var parameters: List<Parameter> = [parameter_of(first, "first")]
+  for index, other in others {
+    if other is some(kind) { parameters.push(parameter_of(kind, "other {index}")) }
+  }
+
+  parameters
+}
+
+fn parameter_of(kind: Kind, name: Str) -> Parameter {
+  match kind {
+    :numeric => Parameter.numeric(name, -40.0, 125.0)
+    :logarithmic => Parameter.logarithmic(name, 1e-5, 0.3)
+    :two_categories => Parameter.categorical(name, ["on", "off"])
+    :five_categories => Parameter.categorical(name, ["a", "b", "c", "d", "e"])
+  }
+}
+
+// How far through its range a run is, or none if the parameter is categorical.
+pub fn fraction(parameter: Parameter, run: Run) -> F64? {
+  match parameter.domain {
+    :numeric(low, high) => (run.number(parameter.name) - low) / (high - low)
+    :logarithmic(low, high) => (run.number(parameter.name).ln() - low.ln()) / (high.ln() - low.ln())
+    :categorical(_) => none
+  }
+}
+
+// Whether every slice holds one run, and the categories' counts are within one of each other.
+pub fn covers(parameters: [Parameter], runs: [Run]) -> Bool {
+  parameters.all(parameter => {
+    if parameter.domain is :categorical(names) {
+      counts = names.map(name => runs.count(run => run.category(parameter.name) == name))
+      return counts.sum() == runs.size and counts.all(a => counts.all(b => a - b <= 1))
+    }
+
+    fractions = runs.filter_map(run => fraction(parameter, run)).sorted()
+    fractions.map(x => (x * F64(runs.size)).floor()) == List.filled_by(runs.size, i => F64(i))
+  })
+}

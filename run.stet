@@ -1,0 +1,17 @@
+// The settings for one trial.
+
+import ./problem { Problem }
+import ./value { Value }
+
+// The values are keyed by their parameters' names, in the order that those were declared.
+pub data Run { values: Map<Text, Value> }
+
+// Returns the value of a numeric or logarithmic parameter.
+pub fn Run.number(self, name: Str) -> F64 fails Problem {
+  if @values.get(name) is some(:number(number)) { number } else { fail :no_number(name) }
+}
+
+// Returns the value of a categorical parameter.
+pub fn Run.category(self, name: Str) -> Text fails Problem {
+  if @values.get(name) is some(:category(category)) { category } else { fail :no_category(name) }
+}
