@@ -8,6 +8,11 @@ import ./range { Range }
 import ./slices { Slices }
 import ./value { Value }
 
+// Distances are whole numbers of steps, so that comparing them is exact. A range has this many.
+pub const steps_in_range = 1 << 24
+
+pub type Position = Int where 0 <= it < 1 << 62
+
 // What a parameter's values have to cover.
 pub type Axis = slices(Slices) | categories(List<Text>)
 
@@ -33,6 +38,21 @@ pub fn Axis.draw(self, run_count: Size, edit rng: Rng) -> List<Value> {
   match self {
     :slices(slices) => slices.draw_all(edit rng)
     :categories(names) => categories.deal(names, [], run_count, edit rng)
+  }
+}
+
+// Returns the nearest step to a number. Categories are placed a whole range apart.
+pub fn Axis.position_of(self, value: Value) -> Position {
+  match self {
+    :slices(slices) => {
+      :number(number) = value else panic("a slice holds only numbers")
+      steps = (slices.range.fraction_of(number) * F64(steps_in_range)).round()
+      steps.to_int(0, steps_in_range) else panic("a number is inside its range")
+    }
+    :categories(names) => {
+      index = names.find_where(name => value.is_category(name)) else panic("a category is listed")
+      index * steps_in_range
+    }
   }
 }
 

@@ -2,7 +2,7 @@
 // slices and categories are claimed of this type.
 
 import random { Rng }
-import ./axis { Axis }
+import ./axis { Axis, Position }
 import ./parameter { Parameter }
 import ./problem { Problem }
 import ./value { Value }
@@ -11,9 +11,12 @@ pub type Column {
   pub readonly parameter: Parameter,
   pub readonly axis: Axis,
   pub readonly values: List<Value>,
+  pub readonly positions: List<Position>,  // These are kept because they're slow to work out.
 }
   claim @axis.suits(@parameter, @values.size)
   claim @axis.is_covered_by(@values)
+  claim @positions.size == @values.size
+  claim every run, value in @values { @positions[run] == @axis.position_of(value) }
 
 pub fn Column.draw(parameter: Parameter, run_count: Size, edit rng: Rng) -> Column fails Problem {
   require run_count >= 1
@@ -23,5 +26,6 @@ pub fn Column.draw(parameter: Parameter, run_count: Size, edit rng: Rng) -> Colu
   }
 
   axis = Axis.new(parameter, run_count)
-  Column { parameter, axis, values: axis.draw(run_count, edit rng) }
+  values = axis.draw(run_count, edit rng)
+  Column { parameter, axis, values, positions: values.map(value => axis.position_of(value)) }
 }

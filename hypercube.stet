@@ -7,6 +7,7 @@ import ./column { Column }
 import ./parameter { check_parameters }
 import ./problem
 import ./run
+import ./spacing
 import ./value
 
 pub type Parameter = parameter.Parameter
@@ -47,6 +48,13 @@ pub fn Plan.run(self, index: Int) -> Run {
 pub fn Plan.slice_edges(self, name: Str) -> List<F64>? {
   column = try @columns.first_where(column => column.parameter.name == name)
   if column.axis is :slices(slices) { slices.edges } else { none }
+}
+
+// Returns the distance between the two closest runs, or none if there's only one run. Larger is
+// better. Each range counts as 0 to 1 on its own scale, and different categories are 1 apart. This
+// compares every pair of runs each time that it's called.
+pub fn Plan.spacing(self) -> F64? {
+  spacing.smallest(@columns, @run_count).map(squared => spacing.in_ranges(squared))
 }
 
 pub spec fn Plan.is_for(self, parameters: [Parameter]) -> Bool {

@@ -39,6 +39,17 @@ test "only a number has slices" {
   expect plan.slice_edges("alloy") is none and plan.slice_edges("pressure") is none
 }
 
+test "the spacing is the closest pair's" (first: Kind, others: [Kind?; 4], count: RunCount) {
+  parameters = model.parameters_of(first, others)
+  plan = plan_for(parameters, count)
+  expect is_close(plan.spacing(), model.spacing(parameters, plan.runs()))
+}
+
+// A position is rounded by up to 3e-8 of its range.
+fn is_close(score: F64?, expected: F64?) -> Bool {
+  if score is some(a) and expected is some(b) { (a - b).abs() < 2e-7 } else { score == expected }
+}
+
 test "a plan that can't be made is refused" {
   expect plan_for(furnace(), each(0, -1)) fails :no_runs
   expect plan_for([], 4) fails :no_parameters

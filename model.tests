@@ -46,3 +46,26 @@ pub fn covers(parameters: [Parameter], runs: [Run]) -> Bool {
     fractions.map(x => (x * F64(runs.size)).floor()) == List.filled_by(runs.size, i => F64(i))
   })
 }
+
+fn distance(parameters: [Parameter], a: Run, b: Run) -> F64 {
+  var total = 0.0
+  for parameter in parameters {
+    if fraction(parameter, a) is some(x) and fraction(parameter, b) is some(y) {
+      total += (x - y) * (x - y)
+    } else if a.category(parameter.name) != b.category(parameter.name) {
+      total += 1.0
+    }
+  }
+
+  total.sqrt()
+}
+
+// The distance between the closest pair.
+pub fn spacing(parameters: [Parameter], runs: [Run]) -> F64? {
+  var distances = List<F64>()
+  for index, run in runs {
+    for earlier in runs[..index] { distances.push(distance(parameters, run, earlier)) }
+  }
+
+  distances.min()
+}

@@ -2,6 +2,9 @@
 
 import ./problem { Problem }
 
+// A squared distance adds up to 2^48 for each parameter, and has to fit in an Int.
+pub const max_parameters = 32_767
+
 pub type Domain = numeric(F64, F64) | logarithmic(F64, F64) | categorical(List<Text>)
 
 pub data Parameter { name: Text, domain: Domain }
@@ -28,6 +31,7 @@ pub fn check_parameters(parameters: [Parameter]) fails Problem {
   }
 
   if parameters.is_empty() { fail :no_parameters }
+  if parameters.size > max_parameters { fail :too_many_parameters(max_parameters) }
   if first_repeat(parameters.map(parameter => parameter.name)) is some(name) {
     fail :repeated_name(name)
   }

@@ -1,0 +1,82 @@
+// Measures how far apart runs are. Every distance here is squared, and is in steps (see axis.stet).
+
+import ./axis { Position, steps_in_range }
+import ./column { Column }
+
+// What one parameter adds to the distance between two runs. The cap makes any two different
+// categories equally far apart, and never affects a number.
+pub fn gap(a: Position, b: Position) -> Int {
+  steps = min((a - b).abs(), steps_in_range)
+  steps * steps
+}
+
+// Returns the distance from one run to each run, including itself.
+pub fn distances_from(columns: [Column], run_count: Size, run: Size) -> List<Int> {
+  proved require run < run_count and have_size(columns, run_count)
+  claim result.size == run_count
+  claim every other in 0..run_count { result[other] == distance(columns, run, other) }
+
+  var totals = List.filled(run_count, 0)
+  for done, column in columns {
+    invariant totals.size == run_count
+    invariant every other in 0..run_count { totals[other] == distance(columns[..done], run, other) }
+
+    add_gaps(edit totals, column.positions, column.positions[run])
+  }
+
+  totals
+}
+
+fn add_gaps(edit totals: [Int], positions: [Position], from: Position) {
+  require totals.size == positions.size
+  claim every run, total in totals { total == (old totals)[run] + exact_gap(from, positions[run]) }
+
+  for run, position in positions { totals[run] += gap(from, position) }
+}
+
+// Returns the distance between the closest pair of runs, or none if there's no pair.
+pub fn smallest(columns: [Column], run_count: Size) -> Int? {
+  proved require have_size(columns, run_count)
+  claim (result is none) == (run_count < 2)
+  claim if result is some(least) { is_smallest(columns, run_count, least) }
+
+  var least: Int? = none
+  for run in 1..run_count {
+    invariant (least is none) == (run == 1)
+    invariant if least is some(so_far) { is_smallest(columns, run, so_far) }
+
+    distances = distances_from(columns, run_count, run)
+    nearest = distances[..run].min() else panic("there's an earlier run")
+    least = min(least else nearest, nearest)
+  }
+
+  least
+}
+
+// Converts a squared distance in steps to a plain one, on which a whole range is 1.
+pub fn in_ranges(squared: Int) -> F64 { F64(squared).sqrt() / F64(steps_in_range) }
+
+// The claims are written in terms of these definitions, which are never compiled.
+
+pub spec fn have_size(columns: [Column], run_count: Int) -> Bool {
+  every column in columns {
+    column.values.size == run_count and column.positions.size == run_count
+  }
+}
+
+spec fn exact_gap(a: Int, b: Int) -> Int { min((a - b) * (a - b), 1 << 48) }
+
+pub spec fn distance(columns: [Column], a: Int, b: Int) -> Int {
+  columns.sum(column => exact_gap(column.positions.get(a) else 0, column.positions.get(b) else 0))
+}
+
+// No two runs are closer than `least`.
+pub spec fn are_apart(columns: [Column], run_count: Int, least: Int) -> Bool {
+  every a in 0..run_count {
+    every b in 0..a { distance(columns, a, b) >= least }
+  }
+}
+
+pub spec fn is_smallest(columns: [Column], run_count: Int, least: Int) -> Bool {
+  are_apart(columns, run_count, least) and not are_apart(columns, run_count, least + 1)
+}
