@@ -45,8 +45,7 @@ pub fn Axis.draw(self, run_count: Size, edit rng: Rng) -> List<Value> {
 pub fn Axis.position_of(self, value: Value) -> Position {
   match self {
     :slices(slices) => {
-      :number(number) = value else panic("a slice holds only numbers")
-      steps = (slices.range.fraction_of(number) * F64(steps_in_range)).round()
+      steps = (slices.range.fraction_of(value.as_number()) * F64(steps_in_range)).round()
       steps.to_int(0, steps_in_range) else panic("a number is inside its range")
     }
     :categories(names) => {

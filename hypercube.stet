@@ -4,6 +4,7 @@ pub module
 
 import random { Rng }
 import ./column { Column }
+import ./correlation
 import ./parameter { check_parameters }
 import ./problem
 import ./run
@@ -56,6 +57,11 @@ pub fn Plan.slice_edges(self, name: Str) -> List<F64>? {
 pub fn Plan.spacing(self) -> F64? {
   spacing.smallest(@columns, @run_count).map(squared => spacing.in_ranges(squared))
 }
+
+// Returns the largest absolute Pearson correlation between two numeric or logarithmic parameters,
+// each on its own scale. It's from 0 to 1, and smaller is better. Returns none unless there are at
+// least two such parameters and three runs.
+pub fn Plan.correlation(self) -> F64? { correlation.largest(@columns, @run_count) }
 
 pub spec fn Plan.is_for(self, parameters: [Parameter]) -> Bool {
   @columns.size == parameters.size

@@ -45,6 +45,12 @@ test "the spacing is the closest pair's" (first: Kind, others: [Kind?; 4], count
   expect is_close(plan.spacing(), model.spacing(parameters, plan.runs()))
 }
 
+test "the correlation is the worst pair's" (first: Kind, others: [Kind?; 4], count: RunCount) {
+  parameters = model.parameters_of(first, others)
+  plan = plan_for(parameters, count)
+  expect is_close(plan.correlation(), model.correlation(parameters, plan.runs()))
+}
+
 // A position is rounded by up to 3e-8 of its range.
 fn is_close(score: F64?, expected: F64?) -> Bool {
   if score is some(a) and expected is some(b) { (a - b).abs() < 2e-7 } else { score == expected }

@@ -69,3 +69,31 @@ pub fn spacing(parameters: [Parameter], runs: [Run]) -> F64? {
 
   distances.min()
 }
+
+// The largest absolute correlation between two numeric parameters.
+pub fn correlation(parameters: [Parameter], runs: [Run]) -> F64? {
+  columns = parameters
+    .map(parameter => runs.filter_map(run => fraction(parameter, run)))
+    .filter(column => column.size >= 3)
+
+  var strengths = List<F64>()
+  for index, xs in columns {
+    for ys in columns[..index] {
+      strengths.push(covariance(xs, ys).abs() / (covariance(xs, xs) * covariance(ys, ys)).sqrt())
+    }
+  }
+
+  strengths.max()
+}
+
+fn covariance(xs: [F64], ys: [F64]) -> F64 {
+  var sum_x = 0.0, sum_y = 0.0, sum_xy = 0.0
+  for index, x in xs {
+    sum_x += x
+    sum_y += ys[index]
+    sum_xy += x * ys[index]
+  }
+
+  count = F64(xs.size)
+  sum_xy / count - sum_x / count * sum_y / count
+}

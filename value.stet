@@ -3,3 +3,9 @@
 pub type Value = number(F64) | category(Text)
 
 pub fn Value.is_category(self, name: Str) -> Bool { self is :category(chosen) and chosen == name }
+
+// For a value that's known to belong to a numeric or logarithmic parameter.
+pub fn Value.as_number(self) -> F64 {
+  :number(number) = self else panic("a numeric parameter's values are numbers")
+  number
+}
