@@ -41,6 +41,24 @@ pub fn Axis.draw(self, run_count: Size, edit rng: Rng) -> List<Value> {
   }
 }
 
+// Returns the axis for twice as many runs, and the new runs' values in a random order. Returns none
+// if a range is too narrow for that.
+pub fn Axis.doubled(self, earlier: [Value], edit rng: Rng) -> (Axis, List<Value>)? {
+  proved require @has_room_for(earlier.size) and @is_covered_by(earlier)
+  claim if result is some((axis, added)) {
+    added.size == earlier.size and axis.is_covered_by(earlier + added)
+  }
+
+  match self {
+    :slices(slices) => {
+      halves = try slices.halved()
+      proof slices.halving_keeps_values_apart(halves, earlier)
+      (:slices(halves), halves.draw_other_halves(earlier, edit rng))
+    }
+    :categories(names) => (self, categories.deal(names, earlier, earlier.size, edit rng))
+  }
+}
+
 // Returns the nearest step to a number. Categories are placed a whole range apart.
 pub fn Axis.position_of(self, value: Value) -> Position {
   match self {

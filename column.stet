@@ -26,6 +26,32 @@ pub fn Column.draw(parameter: Parameter, run_count: Size, edit rng: Rng) -> Colu
   }
 
   axis = Axis.new(parameter, run_count)
-  values = axis.draw(run_count, edit rng)
-  Column { parameter, axis, values, positions: values.map(value => axis.position_of(value)) }
+  Column.of(parameter, axis, axis.draw(run_count, edit rng))
+}
+
+// Returns a column that has this one's values, and then as many new ones.
+pub fn Column.doubled(self, edit rng: Rng) -> Column fails Problem {
+  claim if succeeds {
+    result.values.size == 2 * @values.size and result.keeps(self, @values.size)
+  }
+
+  (axis, added) =
+    @axis.doubled(@values, edit rng) else fail :too_narrow(@parameter.name, 2 * @values.size)
+  Column.of(@parameter, axis, @values + added)
+}
+
+fn Column.of(parameter: Parameter, take axis: Axis, take values: List<Value>) -> Column {
+  proved require axis.suits(parameter, values.size) and axis.is_covered_by(values)
+
+  positions = values.map(value => axis.position_of(value))
+  Column { parameter, axis, values, positions }
+}
+
+// This column is for the same parameter as an earlier one, and its first `count` runs haven't
+// moved.
+pub spec fn Column.keeps(self, earlier: Column, count: Int) -> Bool {
+  identical(@parameter, earlier.parameter)
+    and count <= @values.size
+    and count <= earlier.values.size
+    and every run in 0..count { identical(@values[run], earlier.values[run]) }
 }

@@ -34,6 +34,18 @@ pub fn Plan.new(parameters: [Parameter], run_count: Int, edit rng: Rng) -> Plan 
   Plan { run_count, columns }
 }
 
+// Returns a plan with twice the runs, which starts with this plan's, unchanged and in the same
+// order. Each slice is cut in two, and the new runs take the halves that were left empty.
+pub fn Plan.doubled(self, edit rng: Rng) -> Plan fails Problem {
+  claim if succeeds {
+    result.run_count == 2 * @run_count and result.starts_with(self)
+  }
+
+  var columns = List<Column>()
+  for column in @columns { columns.push(column.doubled(edit rng)) }
+  Plan { run_count: 2 * @run_count, columns }
+}
+
 pub fn Plan.runs(self) -> List<Run> { List.filled_by(@run_count, index => @run(index)) }
 
 // Runs are numbered from 0.
@@ -66,4 +78,9 @@ pub fn Plan.correlation(self) -> F64? { correlation.largest(@columns, @run_count
 pub spec fn Plan.is_for(self, parameters: [Parameter]) -> Bool {
   @columns.size == parameters.size
     and every i, column in @columns { identical(column.parameter, parameters[i]) }
+}
+
+pub spec fn Plan.starts_with(self, earlier: Plan) -> Bool {
+  @columns.size == earlier.columns.size
+    and every i, column in @columns { column.keeps(earlier.columns[i], earlier.run_count) }
 }

@@ -61,3 +61,26 @@ test "a plan that can't be made is refused" {
   expect plan_for([], 4) fails :no_parameters
   expect plan_for([Parameter.numeric("x", 1e16, 1e16 + 8.0)], 5) fails :too_narrow("x", 5)
 }
+
+test "doubling keeps the runs and the cover" (
+  first: Kind,
+  others: [Kind?; 4],
+  count: RunCount,
+  seed: Int,
+) {
+  parameters = model.parameters_of(first, others)
+  var rng = random.new(seed), plan = plan_for(parameters, count, seed)
+  for _ in 0..2 {
+    earlier = plan.runs()
+    plan = plan.doubled(edit rng)
+    expect plan.run_count == 2 * earlier.size and plan.runs()[..earlier.size] == earlier
+    expect model.covers(parameters, plan.runs())
+  }
+}
+
+test "doubling is refused once floats can't tell the slices apart" (seed: Int) {
+  var rng = random.new(seed)
+  plan = plan_for([Parameter.numeric("x", 1e16, 1e16 + 8.0)], 2, seed).doubled(edit rng)
+  expect plan.runs().map(run => run.number("x") - 1e16).sorted() == [0.0, 2.0, 4.0, 6.0]
+  expect plan.doubled(edit rng) fails :too_narrow("x", 8)
+}

@@ -40,6 +40,30 @@ fn rises(edges: [F64]) -> Bool {
 
 pub fn Slices.count(self) -> Size { @edges.size - 1 }
 
+// Cuts each slice in two. Returns none if floats can't tell the halves apart.
+pub fn Slices.halved(self) -> Slices? {
+  claim if result is some(halves) { halves.are_halves_of(self) }
+
+  // The old edges are reused, so a number can only end up in one of its own slice's halves.
+  count = 2 * @count()
+  edges = List.filled_by(count + 1, index => {
+    if index % 2 == 0 { @edges[index / 2] } else { edge(@range, index, count) }
+  })
+
+  if rises(edges) { Slices { range: @range, edges } } else { none }
+}
+
+// Returns the slice that holds a value, or none if it isn't a number in the range.
+pub fn Slices.find(self, value: Value) -> Size? {
+  claim (result is not none) == @spans(value)
+  claim every slice in 0..@count() { @holds(slice, value) == (result == slice) }
+  claim if result is some(slice) { slice < @count() }
+
+  :number(number) = value else return none
+  if not (@range.low <= number < @range.high) { return none }
+  @edges.partition_point(low_edge => low_edge <= number) - 1
+}
+
 // Returns a number from each slice, in a random order.
 pub fn Slices.draw_all(self, edit rng: Rng) -> List<Value> {
   claim result.size == @count() and @are_each_used_once(result)
@@ -54,6 +78,31 @@ pub fn Slices.draw_all(self, edit rng: Rng) -> List<Value> {
 
   rng.shuffle(edit values)
   values
+}
+
+// Takes values that filled the slices before they were halved, and returns a number from each half
+// that they leave empty, in a random order.
+pub fn Slices.draw_other_halves(self, earlier: [Value], edit rng: Rng) -> List<Value> {
+  proved require @has_one_in_each_pair(earlier)
+  claim result.size == earlier.size and @are_each_used_once(earlier + result)
+
+  var values = List<Value>()
+  for done, value in earlier {
+    invariant values.size == done and values.all(drawn => @spans(drawn))
+    invariant every half in 0..@count() {
+      @uses_of(half, values) == @uses_of(other_half(half), earlier[..done])
+    }
+
+    half = @find(value) else panic("an earlier value is inside the range")
+    values.push(@draw(other_half(half), edit rng))
+  }
+
+  rng.shuffle(edit values)
+  values
+}
+
+fn other_half(half: Size) -> Size {
+  if half % 2 == 0 { half + 1 } else { half - 1 }
 }
 
 // Returns a number from anywhere in a slice.
@@ -93,4 +142,22 @@ pub spec fn Slices.uses_of(self, slice: Int, values: [Value]) -> Int {
 pub spec fn Slices.are_each_used_once(self, values: [Value]) -> Bool {
   values.all(value => @spans(value))
     and every slice in 0..@edges.size - 1 { @uses_of(slice, values) == 1 }
+}
+
+pub spec fn Slices.are_halves_of(self, whole: Slices) -> Bool {
+  identical(@range, whole.range)
+    and @edges.size == 2 * whole.edges.size - 1
+    and every i in 0..whole.edges.size { @edges[2 * i] == whole.edges[i] }
+}
+
+pub spec fn Slices.has_one_in_each_pair(self, values: [Value]) -> Bool {
+  @count() % 2 == 0 and values.all(value => @spans(value)) and every pair in 0..@count() / 2 {
+    @uses_of(2 * pair, values) + @uses_of(2 * pair + 1, values) == 1
+  }
+}
+
+// A value that was alone in its slice is alone in that slice's two halves.
+pub proof fn Slices.halving_keeps_values_apart(self, halves: Slices, values: [Value]) {
+  require halves.are_halves_of(self) and @are_each_used_once(values)
+  claim halves.has_one_in_each_pair(values)
 }

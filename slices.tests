@@ -1,4 +1,5 @@
 import random
+import ./range { Scale }
 
 fn cut(low: F64, high: F64, count: Size) -> Slices? {
   Slices.cut(Range { scale: :linear, low, high }, count)
@@ -32,4 +33,17 @@ test "a range of four floats has room for four slices and no more" (seed: Int) {
   expect cut(1.0, 1.0 + 4.0 * step, 5) is none
   slices = cut(1.0, 1.0 + 4.0 * step, 4) else panic("there's a float for each slice")
   expect sorted_numbers(slices.draw_all(edit rng)) == List.filled_by(4, i => 1.0 + F64(i) * step)
+}
+
+test "a slice has its lower edge, and not its upper one" {
+  slices = cut(10.0, 20.0, 4) else panic("the range is wide")
+  found = [9.9, 10.0, 12.4, 12.5, 19.9, 20.0, F64.nan()].map(number => slices.find(:number(number)))
+  expect found == [none, 0, 0, 1, 3, none, none]
+}
+
+test "halving gives the same edges as cutting twice as many slices" (extra: u8) {
+  range = Range { scale: each(Scale.all), low: 0.003, high: 71.0 }
+  count = Int(extra) + 1
+  slices = Slices.cut(range, count) else panic("the range is wide")
+  expect slices.halved()?.edges == Slices.cut(range, 2 * count)?.edges
 }
