@@ -40,6 +40,16 @@ pub fn Column.doubled(self, edit rng: Rng) -> Column fails Problem {
   Column.of(@parameter, axis, @values + added)
 }
 
+// Exchanges two runs' values.
+pub fn Column.swap(edit self, a: Size, b: Size) {
+  require a < @values.size, b < @values.size
+  claim identical(@parameter, old @parameter) and identical(@values, (old @values).swapped(a, b))
+  claim @positions == (old @positions).swapped(a, b)
+
+  @values.swap(a, b)
+  @positions.swap(a, b)
+}
+
 fn Column.of(parameter: Parameter, take axis: Axis, take values: List<Value>) -> Column {
   proved require axis.suits(parameter, values.size) and axis.is_covered_by(values)
 

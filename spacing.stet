@@ -80,3 +80,22 @@ pub spec fn are_apart(columns: [Column], run_count: Int, least: Int) -> Bool {
 pub spec fn is_smallest(columns: [Column], run_count: Int, least: Int) -> Bool {
   are_apart(columns, run_count, least) and not are_apart(columns, run_count, least + 1)
 }
+
+pub proof fn distance_is_symmetric(columns: [Column], a: Int, b: Int) {
+  claim distance(columns, a, b) == distance(columns, b, a)
+}
+
+pub spec fn is_unmoved(columns: [Column], before: [Column], run: Int) -> Bool {
+  columns.size == before.size
+    and every i, column in columns { column.positions.get(run) == before[i].positions.get(run) }
+}
+
+pub proof fn unmoved_runs_keep_their_distance(columns: [Column], before: [Column], a: Int, b: Int) {
+  claim if is_unmoved(columns, before, a) and is_unmoved(columns, before, b) {
+    distance(columns, a, b) == distance(before, a, b)
+  }
+
+  if columns.size > 0 and columns.size == before.size {
+    unmoved_runs_keep_their_distance(columns[..columns.size - 1], before[..before.size - 1], a, b)
+  }
+}
