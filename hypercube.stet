@@ -8,6 +8,7 @@ import ./correlation
 import ./parameter { check_parameters }
 import ./problem
 import ./run
+import ./search
 import ./spacing
 import ./value
 
@@ -17,13 +18,23 @@ pub type Problem = problem.Problem
 pub type Run = run.Run
 pub type Value = value.Value
 
+// A try looks at the swaps between two runs, and takes time in proportion to runs × parameters.
+// This many are all that forty runs can use, and a plan of hundreds gains a little from more.
+pub const default_tries = 20_000
+
 // A plan never changes once it's made.
 pub type Plan { pub readonly run_count: Size, columns: List<Column> }
   claim @run_count >= 1 and every column in @columns { column.values.size == @run_count }
 
 // Makes a plan in which each slice of each numeric range holds one run, and each parameter's
-// categories are used as evenly as they can be.
-pub fn Plan.new(parameters: [Parameter], run_count: Int, edit rng: Rng) -> Plan fails Problem {
+// categories are used as evenly as they can be. It then swaps values between runs to push close
+// pairs apart, unless `tries` is 0.
+pub fn Plan.new(
+  parameters: [Parameter],
+  run_count: Int,
+  edit rng: Rng,
+  tries: Size = default_tries,
+) -> Plan fails Problem {
   claim if succeeds { result.run_count == run_count and result.is_for(parameters) }
 
   check_parameters(parameters)
@@ -31,18 +42,21 @@ pub fn Plan.new(parameters: [Parameter], run_count: Int, edit rng: Rng) -> Plan 
 
   var columns = List<Column>()
   for parameter in parameters { columns.push(Column.draw(parameter, run_count, edit rng)) }
+  search.improve(edit columns, run_count, 0, tries, edit rng)
   Plan { run_count, columns }
 }
 
 // Returns a plan with twice the runs, which starts with this plan's, unchanged and in the same
-// order. Each slice is cut in two, and the new runs take the halves that were left empty.
-pub fn Plan.doubled(self, edit rng: Rng) -> Plan fails Problem {
+// order. Each slice is cut in two, and the new runs take the halves that were left empty. They
+// swap values only with each other, to get away from all the runs, old and new.
+pub fn Plan.doubled(self, edit rng: Rng, tries: Size = default_tries) -> Plan fails Problem {
   claim if succeeds {
     result.run_count == 2 * @run_count and result.starts_with(self)
   }
 
   var columns = List<Column>()
   for column in @columns { columns.push(column.doubled(edit rng)) }
+  search.improve(edit columns, 2 * @run_count, @run_count, tries, edit rng)
   Plan { run_count: 2 * @run_count, columns }
 }
 

@@ -9,9 +9,9 @@ fn furnace() -> List<Parameter> {
   ]
 }
 
-fn plan_for(parameters: [Parameter], run_count: Int, seed: Int = 1) -> Plan {
+fn plan_for(parameters: [Parameter], run_count: Int, seed: Int = 1, tries: Size = 30) -> Plan {
   var rng = random.new(seed)
-  Plan.new(parameters, run_count, edit rng)
+  Plan.new(parameters, run_count, edit rng, tries)
 }
 
 test "a plan covers every parameter" (first: Kind, others: [Kind?; 4], count: RunCount, seed: Int) {
@@ -72,7 +72,7 @@ test "doubling keeps the runs and the cover" (
   var rng = random.new(seed), plan = plan_for(parameters, count, seed)
   for _ in 0..2 {
     earlier = plan.runs()
-    plan = plan.doubled(edit rng)
+    plan = plan.doubled(edit rng, tries: 30)
     expect plan.run_count == 2 * earlier.size and plan.runs()[..earlier.size] == earlier
     expect model.covers(parameters, plan.runs())
   }
@@ -80,7 +80,43 @@ test "doubling keeps the runs and the cover" (
 
 test "doubling is refused once floats can't tell the slices apart" (seed: Int) {
   var rng = random.new(seed)
-  plan = plan_for([Parameter.numeric("x", 1e16, 1e16 + 8.0)], 2, seed).doubled(edit rng)
+  plan = plan_for([Parameter.numeric("x", 1e16, 1e16 + 8.0)], 2, seed).doubled(edit rng, tries: 30)
   expect plan.runs().map(run => run.number("x") - 1e16).sorted() == [0.0, 2.0, 4.0, 6.0]
   expect plan.doubled(edit rng) fails :too_narrow("x", 8)
+}
+
+// With the same seed, one more try continues the same search, so this sees every swap.
+test "no swap brings the closest pair closer" (first: Kind, others: [Kind?; 4], seed: Int) {
+  parameters = model.parameters_of(first, others)
+  small = plan_for(parameters, 4, seed)
+  var made = 0.0, doubled = 0.0
+  for tries in 0..12 {
+    var rng = random.new(seed)
+    next_made = plan_for(parameters, 7, seed, tries).spacing() else panic("there are pairs")
+    next_doubled = small.doubled(edit rng, tries).spacing() else panic("there are pairs")
+    expect next_made >= made and next_doubled >= doubled
+    (made, doubled) = (next_made, next_doubled)
+  }
+}
+
+fn cube(dimensions: Size) -> List<Parameter> {
+  List.filled_by(dimensions, index => Parameter.numeric("x{index}", 0.0, 1.0))
+}
+
+// Unimproved plans of this size average a spacing of 0.21 and a correlation of 0.3.
+test "forty runs end up well spread" {
+  plan = plan_for(cube(5), 40, seed: each(1..=3), tries: 3000)
+  expect plan.spacing() is some(spacing) and spacing > 0.52
+  expect plan.correlation() is some(correlation) and correlation < 0.2
+}
+
+test "the new runs of a doubled plan are pushed away from the old ones too" {
+  var rng = random.new(each(1..=3))
+  plan = plan_for(cube(5), 40, tries: 3000).doubled(edit rng, tries: 3000)
+  expect plan.spacing() is some(spacing) and spacing > 0.4
+}
+
+test "with only categories, no combination is repeated while another is unused" {
+  switches = ["a", "b", "c"].map(name => Parameter.categorical(name, ["on", "off"]))
+  expect plan_for(switches, 8, seed: each(1..=5), tries: 500).spacing() == 1.0
 }

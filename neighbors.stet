@@ -1,0 +1,43 @@
+// Keeps track of the closest pair during a search, without comparing every pair after each swap.
+
+import ./column { Column }
+import ./spacing { distances_from, have_size }
+import ./swap { Pair }
+
+// `bounds[run]` is never more than the distance from that run to its nearest neighbor. It's left
+// too low when a neighbor moves away, and is only made exact once it's the lowest of all.
+pub type Neighbors { pub readonly run_count: Size, fixed: Size, bounds: List<Int> }
+  where bounds.size == run_count
+
+// The first `fixed` runs never move.
+pub fn Neighbors.new(run_count: Size, fixed: Size) -> Neighbors {
+  require fixed < run_count, run_count >= 2
+
+  Neighbors { run_count, fixed, bounds: List.filled(run_count, 0) }
+}
+
+// Call this for each run whose values have changed.
+pub fn Neighbors.note_move(edit self, columns: [Column], run: Size) {
+  require run < @run_count
+  proved require have_size(columns, @run_count)
+
+  // The run is 0 from itself, so its own bound is reset too.
+  for other, apart in distances_from(columns, @run_count, run) {
+    @bounds[other] = min(@bounds[other], apart)
+  }
+}
+
+// Returns the closest of the pairs that have a run that may move.
+pub fn Neighbors.closest_pair(edit self, columns: [Column]) -> Pair {
+  proved require have_size(columns, @run_count)
+
+  loop {
+    lowest = @bounds[@fixed..].find_min_by(bound => bound) else panic("some run may move")
+    run = @fixed + lowest
+    var distances = distances_from(columns, @run_count, run)
+    distances[run] = Int.max_value()
+    nearest = distances.find_min_by(apart => apart) else panic("there's another run")
+    if distances[nearest] == @bounds[run] { return Pair { a: run, b: nearest } }
+    @bounds[run] = distances[nearest]
+  }
+}
