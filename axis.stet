@@ -59,6 +59,16 @@ pub fn Axis.doubled(self, earlier: [Value], edit rng: Rng) -> (Axis, List<Value>
   }
 }
 
+// Whether values from outside follow the rule that drawn ones do.
+pub fn Axis.accepts(self, values: [Value]) -> Bool {
+  claim result == @is_covered_by(values)
+
+  match self {
+    :slices(slices) => slices.accepts(values)
+    :categories(names) => categories.accepts(names, values)
+  }
+}
+
 // Returns the nearest step to a number. Categories are placed a whole range apart.
 pub fn Axis.position_of(self, value: Value) -> Position {
   match self {

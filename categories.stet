@@ -13,7 +13,7 @@ pub fn deal(names: [Text], earlier: [Value], count: Size, edit rng: Rng) -> List
   var order = copy names
   rng.shuffle(edit order)
 
-  var tally = order.map(name => earlier.count(value => value.is_category(name)))
+  var tally = tally_of(order, earlier)
   var values = List<Value>()
   for dealt in 0..count {
     invariant values.size == dealt and tally.size == order.size
@@ -31,6 +31,23 @@ pub fn deal(names: [Text], earlier: [Value], count: Size, edit rng: Rng) -> List
 
   rng.shuffle(edit values)
   values
+}
+
+// Whether each value is one of the categories, and their counts are within one of each other.
+pub fn accepts(names: [Text], values: [Value]) -> Bool {
+  require names.size > 0
+  claim result == is_balanced(names, values)
+
+  tally = tally_of(names, values)
+  fewest = tally.min() else panic("there's at least one category")
+  values.all(value => names.any(name => value.is_category(name)))
+    and tally.all(total => total <= fewest + 1)
+}
+
+fn tally_of(names: [Text], values: [Value]) -> List<Int> {
+  claim result.size == names.size and every i, name in names { result[i] == uses_of(name, values) }
+
+  names.map(name => values.count(value => value.is_category(name)))
 }
 
 // The claims are written in terms of these definitions, which are never compiled.

@@ -4,7 +4,7 @@ type Count = Int where 0 <= it <= 23
 
 const alloys: List<Text> = ["steel", "brass", "bronze", "pewter", "invar"]
 
-fn tally_of(values: [Value]) -> List<Int> {
+fn counts_in(values: [Value]) -> List<Int> {
   alloys.map(name => values.count(value => value == :category(name)))
 }
 
@@ -13,13 +13,13 @@ test "the counts stay within one of each other, deal after deal" (seed: Int, cou
   for count in counts {
     values.append(deal(alloys, values, count, edit rng))
     share = values.size / alloys.size
-    expect tally_of(values).all(total => share <= total <= share + 1)
-    expect tally_of(values).sum() == values.size
+    expect counts_in(values).all(total => share <= total <= share + 1)
+    expect counts_in(values).sum() == values.size
   }
 }
 
 test "any category can get the spare run" {
   var rng = random.new(1), spares = List<Value>()
   for _ in 0..100 { spares.append(deal(alloys, [], 1, edit rng)) }
-  expect tally_of(spares).all(total => total >= 10)
+  expect counts_in(spares).all(total => total >= 10)
 }

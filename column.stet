@@ -29,6 +29,19 @@ pub fn Column.draw(parameter: Parameter, run_count: Size, edit rng: Rng) -> Colu
   Column.of(parameter, axis, axis.draw(run_count, edit rng))
 }
 
+// Makes a column from values that the caller already has.
+pub fn Column.restore(parameter: Parameter, take values: List<Value>) -> Column fails Problem {
+  require values.size >= 1
+  proved require parameter.has_usable_categories()
+  claim if succeeds {
+    identical(result.values, old values) and identical(result.parameter, parameter)
+  }
+
+  axis = Axis.new(parameter, values.size)
+  if not axis.accepts(values) { fail :not_covered(parameter.name) }
+  Column.of(parameter, axis, values)
+}
+
 // Returns a column that has this one's values, and then as many new ones.
 pub fn Column.doubled(self, edit rng: Rng) -> Column fails Problem {
   claim if succeeds {

@@ -46,6 +46,26 @@ pub fn Plan.new(
   Plan { run_count, columns }
 }
 
+// Rebuilds a plan from its parameters and saved runs, so that it can be scored or doubled later. It
+// fails unless the runs cover every parameter as a new plan's would.
+pub fn Plan.from_runs(parameters: [Parameter], runs: [Run]) -> Plan fails Problem {
+  claim if succeeds { result.run_count == runs.size and result.is_for(parameters) }
+
+  check_parameters(parameters)
+  if runs.is_empty() { fail :no_runs }
+  if runs.find_where(run => not run.sets_exactly(parameters)) is some(index) {
+    fail :mismatched_run(index)
+  }
+
+  var columns = List<Column>()
+  for parameter in parameters {
+    values = runs.map(run => run.values.get(parameter.name) else panic("each run was checked"))
+    columns.push(Column.restore(parameter, values))
+  }
+
+  Plan { run_count: runs.size, columns }
+}
+
 // Returns a plan with twice the runs, which starts with this plan's, unchanged and in the same
 // order. Each slice is cut in two, and the new runs take the halves that were left empty. They
 // swap values only with each other, to get away from all the runs, old and new.

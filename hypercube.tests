@@ -1,3 +1,4 @@
+import json
 import random
 import ./model { Kind, RunCount }
 
@@ -119,4 +120,66 @@ test "the new runs of a doubled plan are pushed away from the old ones too" {
 test "with only categories, no combination is repeated while another is unused" {
   switches = ["a", "b", "c"].map(name => Parameter.categorical(name, ["on", "off"]))
   expect plan_for(switches, 8, seed: each(1..=5), tries: 500).spacing() == 1.0
+}
+
+test "a saved plan doubles just as the original does" (
+  first: Kind,
+  others: [Kind?; 4],
+  count: RunCount,
+  seed: Int,
+) {
+  parameters = model.parameters_of(first, others)
+  var rng = random.new(seed)
+  plan = plan_for(parameters, count, seed).doubled(edit rng, tries: 10)
+  restored = Plan.from_runs(parameters, json.decode<List<Run>>(json.encode(plan.runs())))
+  expect restored.runs() == plan.runs() and restored.spacing() == plan.spacing()
+
+  var same_rng = copy rng
+  expect restored.doubled(edit same_rng, tries: 10).runs()
+    == plan.doubled(edit rng, tries: 10).runs()
+}
+
+test "saved runs that don't cover a parameter are refused" {
+  var runs = plan_for(furnace(), 3).runs()
+  (name, value) = each(
+    ("temperature", runs[1].values["temperature"]),
+    ("temperature", Value.number(900.0)),
+    ("temperature", Value.number(F64.nan())),
+    ("cooling rate", Value.number(-1.0)),
+    ("cooling rate", Value.category("steel")),
+    ("alloy", runs[1].values["alloy"]),
+    ("alloy", Value.category("tin")),
+    ("alloy", Value.number(0.0)),
+  )
+
+  runs[0].values[name] = value
+  expect Plan.from_runs(furnace(), runs) fails :not_covered(name)
+}
+
+test "saved runs have to be for the declared parameters" {
+  var runs = plan_for(furnace(), 3).runs()
+  expect Plan.from_runs(furnace(), []) fails :no_runs
+  expect Plan.from_runs(furnace()[..2], runs) fails :mismatched_run(0)
+
+  runs[2].values["metal"] = runs[2].values.swap_remove("alloy") else panic("it's declared")
+  expect Plan.from_runs(furnace(), runs) fails :mismatched_run(2)
+}
+
+fn plan_of(points: [(F64, F64)]) -> Plan {
+  runs = points.map(((x, y)) => Run {
+    values: Map.of_pairs([("x0", Value.number(x)), ("x1", Value.number(y))]),
+  })
+
+  Plan.from_runs(cube(2), runs)
+}
+
+test "scores that were worked out by hand" {
+  falling = plan_of([(0.1, 0.9), (0.4, 0.5), (0.7, 0.1)])
+  expect is_close(falling.spacing(), 0.5) and is_close(falling.correlation(), 1.0)
+
+  pinwheel = plan_of([(0.125, 0.375), (0.375, 0.875), (0.625, 0.125), (0.875, 0.625)])
+  expect is_close(pinwheel.spacing(), 0.3125.sqrt()) and is_close(pinwheel.correlation(), 0.0)
+
+  single = plan_of([(0.5, 0.5)])
+  expect single.spacing() is none and single.correlation() is none
 }

@@ -10,6 +10,8 @@ pub type Problem =
   | repeated_category(Text, Text)
   | no_runs
   | too_narrow(Text, Int)
+  | not_covered(Text)
+  | mismatched_run(Int)
   | no_number(Text)
   | no_category(Text)
 
@@ -25,6 +27,8 @@ pub Problem is Shown {
       :repeated_category(name, category) => "{name} lists {category} twice"
       :no_runs => "a plan needs at least one run"
       :too_narrow(name, count) => "the range of {name} is too narrow to cut into {count} slices"
+      :not_covered(name) => "the runs don't cover the slices or categories of {name} evenly"
+      :mismatched_run(index) => "run {index} doesn't have exactly the declared parameters"
       :no_number(name) => "the run has no number for {name}"
       :no_category(name) => "the run has no category for {name}"
     }

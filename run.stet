@@ -1,10 +1,14 @@
 // The settings for one trial.
 
+import json { Json }
+import ./parameter { Parameter }
 import ./problem { Problem }
 import ./value { Value }
 
 // The values are keyed by their parameters' names, in the order that those were declared.
 pub data Run { values: Map<Text, Value> }
+
+pub Run is Json
 
 // Returns the value of a numeric or logarithmic parameter.
 pub fn Run.number(self, name: Str) -> F64 fails Problem {
@@ -14,4 +18,9 @@ pub fn Run.number(self, name: Str) -> F64 fails Problem {
 // Returns the value of a categorical parameter.
 pub fn Run.category(self, name: Str) -> Text fails Problem {
   if @values.get(name) is some(:category(category)) { category } else { fail :no_category(name) }
+}
+
+// Whether the run has a value for each of these parameters, whose names differ, and for no other.
+pub fn Run.sets_exactly(self, parameters: [Parameter]) -> Bool {
+  @values.size == parameters.size and parameters.all(parameter => @values.has(parameter.name))
 }

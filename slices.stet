@@ -64,6 +64,22 @@ pub fn Slices.find(self, value: Value) -> Size? {
   @edges.partition_point(low_edge => low_edge <= number) - 1
 }
 
+// Whether there's one value in each slice, and none elsewhere.
+pub fn Slices.accepts(self, values: [Value]) -> Bool {
+  claim result == @are_each_used_once(values)
+
+  var tally = List.filled(@count(), 0)
+  for done, value in values {
+    invariant tally.size == @count() and values[..done].all(earlier => @spans(earlier))
+    invariant every slice in 0..@count() { tally[slice] == @uses_of(slice, values[..done]) }
+
+    slice = @find(value) else return false
+    tally[slice] += 1
+  }
+
+  tally.all(total => total == 1)
+}
+
 // Returns a number from each slice, in a random order.
 pub fn Slices.draw_all(self, edit rng: Rng) -> List<Value> {
   claim result.size == @count() and @are_each_used_once(result)
