@@ -25,6 +25,7 @@ pub const default_tries = 20_000
 // A plan never changes once it's made.
 pub type Plan { pub readonly run_count: Size, columns: List<Column> }
   claim @run_count >= 1 and every column in @columns { column.values.size == @run_count }
+  claim @columns.all_distinct(column => column.parameter.name)
 
 // Makes a plan in which each slice of each numeric range holds one run, and each parameter's
 // categories are used as evenly as they can be. It then swaps values between runs to push close
@@ -50,6 +51,9 @@ pub fn Plan.new(
 // fails unless the runs cover every parameter as a new plan's would.
 pub fn Plan.from_runs(parameters: [Parameter], runs: [Run]) -> Plan fails Problem {
   claim if succeeds { result.run_count == runs.size and result.is_for(parameters) }
+  claim if succeeds {
+    every index, run in runs { result.has_run(index, run) }
+  }
 
   check_parameters(parameters)
   if runs.is_empty() { fail :no_runs }
@@ -80,11 +84,16 @@ pub fn Plan.doubled(self, edit rng: Rng, tries: Size = default_tries) -> Plan fa
   Plan { run_count: 2 * @run_count, columns }
 }
 
-pub fn Plan.runs(self) -> List<Run> { List.filled_by(@run_count, index => @run(index)) }
+pub fn Plan.runs(self) -> List<Run> {
+  claim result.size == @run_count and every index, run in result { @has_run(index, run) }
+
+  List.filled_by(@run_count, index => @run(index))
+}
 
 // Runs are numbered from 0.
 pub fn Plan.run(self, index: Int) -> Run {
   require 0 <= index < @run_count
+  claim @has_run(index, result)
 
   Run { values: Map.of(@columns, column => (column.parameter.name, column.values[index])) }
 }
@@ -108,6 +117,18 @@ pub fn Plan.spacing(self) -> F64? {
 // each on its own scale. It's from 0 to 1, and smaller is better. Returns none unless there are at
 // least two such parameters and three runs.
 pub fn Plan.correlation(self) -> F64? { correlation.largest(@columns, @run_count) }
+
+// The claims are written in terms of these definitions, which are never compiled.
+
+pub spec fn Plan.values_at(self, at: Int) -> [Value] {
+  if 0 <= at < @columns.size { @columns[at].values } else { [] }
+}
+
+pub spec fn Plan.has_run(self, index: Int, run: Run) -> Bool {
+  every column in @columns {
+    identical(run.values.get(column.parameter.name), column.values.get(index))
+  }
+}
 
 pub spec fn Plan.is_for(self, parameters: [Parameter]) -> Bool {
   @columns.size == parameters.size

@@ -28,6 +28,7 @@ pub fn Parameter.categorical(name: Str, take categories: List<Text>) -> Paramete
 pub fn check_parameters(parameters: [Parameter]) fails Problem {
   claim if succeeds {
     parameters.all(parameter => parameter.has_usable_categories())
+      and parameters.all_distinct(parameter => parameter.name)
   }
 
   if parameters.is_empty() { fail :no_parameters }

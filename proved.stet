@@ -1,0 +1,87 @@
+// The spec's rules, stated of what a caller passes in and gets back. This file is only here for its
+// proofs, and the package's users can't import it.
+
+import random { Rng }
+import ./categories { uses_of }
+import ./hypercube { Parameter, Plan, Run, Value }
+
+// Every slice of every numeric or logarithmic parameter holds exactly one run. Like the next law,
+// this is about any plan, whether it's new, doubled or rebuilt.
+pub proof fn each_slice_holds_one_run(plan: Plan, parameters: [Parameter], at: Size) {
+  require plan.is_for(parameters) and at < parameters.size
+
+  spec parameter = parameters[at]
+  claim if parameter.domain is :numeric(low, high) | :logarithmic(low, high) {
+    plan.slice_edges(parameter.name) is some(edges)
+      and edges.size == plan.run_count + 1
+      and edges[0] == low
+      and edges[plan.run_count] == high
+      and plan.runs().all(run => is_between(run, parameter.name, low, high))
+      and every slice in 0..plan.run_count {
+        plan.runs().count(run => is_between(run, parameter.name, edges[slice], edges[slice + 1]))
+          == 1
+      }
+  }
+}
+
+// Every run has one of the declared categories, and their counts differ by at most one.
+pub proof fn categories_are_level(plan: Plan, parameters: [Parameter], at: Size) {
+  require plan.is_for(parameters) and at < parameters.size
+
+  spec parameter = parameters[at]
+  claim if parameter.domain is :categorical(names) {
+    plan.runs().all(run => names.any(name => chooses(run, parameter.name, name)))
+      and every a in names {
+        every b in names {
+          plan.runs().count(run => chooses(run, parameter.name, a))
+            <= plan.runs().count(run => chooses(run, parameter.name, b)) + 1
+        }
+      }
+  }
+
+  prove every name: Text {
+    plan.runs().count(run => chooses(run, parameter.name, name))
+      == uses_of(name, plan.values_at(at))
+  } by {
+    counts_agree(plan.runs(), plan.values_at(at), parameter.name, name)
+  }
+}
+
+// Doubling leaves each run with its number and its values.
+pub fn double(plan: Plan, parameters: [Parameter], edit rng: Rng, tries: Size) -> Plan {
+  proved require plan.is_for(parameters)
+  claim if succeeds {
+    result.is_for(parameters) and result.run_count == 2 * plan.run_count
+  }
+
+  claim if succeeds {
+    every index in 0..plan.run_count {
+      every parameter in parameters {
+        identical(
+          result.runs()[index].values.get(parameter.name),
+          plan.runs()[index].values.get(parameter.name),
+        )
+      }
+    }
+  }
+
+  plan.doubled(edit rng, tries)
+}
+
+spec fn is_between(run: Run, name: Text, low: F64, high: F64) -> Bool {
+  run.values.get(name) is some(:number(number)) and low <= number < high
+}
+
+spec fn chooses(run: Run, name: Text, category: Text) -> Bool {
+  run.values.get(name) is some(:category(chosen)) and chosen == category
+}
+
+proof fn counts_agree(runs: [Run], values: [Value], name: Text, category: Text) {
+  require runs.size == values.size
+  require every i, run in runs { identical(run.values.get(name), some(values[i])) }
+  claim runs.count(run => chooses(run, name, category)) == uses_of(category, values)
+
+  if runs.size > 0 {
+    counts_agree(runs[..runs.size - 1], values[..runs.size - 1], name, category)
+  }
+}
