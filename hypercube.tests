@@ -183,3 +183,42 @@ test "scores that were worked out by hand" {
   single = plan_of([(0.5, 0.5)])
   expect single.spacing() is none and single.correlation() is none
 }
+
+// Any floats at all, including the widest ranges and ones that have only a few floats in them.
+test "any bounds are refused or give a sound plan" (
+  low: F64,
+  high: F64,
+  width: u8,
+  count: RunCount,
+) {
+  set_time_limit(120s)
+  var near = low
+  for _ in 0..width { near = near.nextafter(F64.infinity()) }
+  top = each(high, near)
+  odd = each(Parameter.numeric("odd", low, top), Parameter.logarithmic("odd", low, top))
+
+  var rng = random.new(1)
+  plan = plan_for([odd] + cube(1), count, tries: 3).doubled(edit rng, tries: 3) catch problem {
+    expect problem is :bad_bounds("odd") | :not_positive("odd") | :too_narrow("odd", _)
+    return
+  }
+
+  edges = plan.slice_edges("odd") else panic("it's numeric")
+  numbers = plan.runs().map(run => run.number("odd")).sorted()
+  expect edges[0] == low and edges[2 * count] == top
+  for slice, number in numbers { expect edges[slice] <= number < edges[slice + 1] }
+  expect plan.spacing() is some(spacing) and 0.0 <= spacing <= 2.0.sqrt()
+  expect count == 1 or (plan.correlation() is some(correlation) and 0.0 <= correlation <= 1.0)
+}
+
+test "the widest ranges aren't refused" {
+  widest = [
+    Parameter.numeric("x", -F64.max_value(), F64.max_value()),
+    Parameter.logarithmic("y", 5e-324, F64.max_value()),
+  ]
+
+  var rng = random.new(each(1..=20))
+  plan = plan_for(widest, 10).doubled(edit rng, tries: 30)
+  expect plan.spacing() is some(spacing) and spacing > 0.05
+  expect plan.correlation() is some(correlation) and correlation < 0.6
+}
