@@ -13,3 +13,13 @@
 5. I'm never given a value outside my range, or a category that I didn't declare.
 6. The scores describe the plan that I was given.
 7. The same parameters and random numbers give me the same plan.
+
+## Other rules that a user would notice
+- A value is drawn from anywhere in its slice, and not from the middle, which doubling would turn into an edge.
+- The high bound itself is never drawn, and saved runs that have it are refused.
+- When the runs don't divide evenly among the categories, the random numbers decide which get the spare ones. With more categories than runs, some go unused.
+- Names have to differ, and so do a parameter's categories. Both are compared exactly.
+- A range that has too few floats to tell its slices apart is refused, when the plan is made or when it's doubled.
+- A plan has from 1 to 32,767 parameters, so that its distances fit in 64 bits. It has at least one run, and only memory and time limit how many.
+- Doubling adds runs among the old ones, so it usually lowers the spacing score, and never raises it.
+- Saved runs have to have exactly the declared parameters, in any order.
