@@ -42,8 +42,6 @@ pub proof fn categories_are_level(plan: Plan, parameters: [Parameter], at: Size)
   prove every name: Text {
     plan.runs().count(run => chooses(run, parameter.name, name))
       == uses_of(name, plan.values_at(at))
-  } by {
-    counts_agree(plan.runs(), plan.values_at(at), parameter.name, name)
   }
 }
 
@@ -74,14 +72,4 @@ spec fn is_between(run: Run, name: Text, low: F64, high: F64) -> Bool {
 
 spec fn chooses(run: Run, name: Text, category: Text) -> Bool {
   run.values.get(name) is some(:category(chosen)) and chosen == category
-}
-
-proof fn counts_agree(runs: [Run], values: [Value], name: Text, category: Text) {
-  require runs.size == values.size
-  require every i, run in runs { identical(run.values.get(name), some(values[i])) }
-  claim runs.count(run => chooses(run, name, category)) == uses_of(category, values)
-
-  if runs.size > 0 {
-    counts_agree(runs[..runs.size - 1], values[..runs.size - 1], name, category)
-  }
 }

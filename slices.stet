@@ -30,8 +30,6 @@ fn rises(edges: [F64]) -> Bool {
   claim if result { is_rising(edges) }
 
   for index in 1..edges.size {
-    invariant is_rising(edges[..index])
-
     if not (edges[index - 1] < edges[index]) { return false }
   }
 

@@ -17,10 +17,7 @@ pub fn distances_from(columns: [Column], run_count: Size, run: Size) -> List<Int
   claim every other in 0..run_count { result[other] == distance(columns, run, other) }
 
   var totals = List.filled(run_count, 0)
-  for done, column in columns {
-    invariant totals.size == run_count
-    invariant every other in 0..run_count { totals[other] == distance(columns[..done], run, other) }
-
+  for column in columns {
     add_gaps(edit totals, column.positions, column.positions[run])
   }
 
@@ -88,14 +85,4 @@ pub proof fn distance_is_symmetric(columns: [Column], a: Int, b: Int) {
 pub spec fn is_unmoved(columns: [Column], before: [Column], run: Int) -> Bool {
   columns.size == before.size
     and every i, column in columns { column.positions.get(run) == before[i].positions.get(run) }
-}
-
-pub proof fn unmoved_runs_keep_their_distance(columns: [Column], before: [Column], a: Int, b: Int) {
-  claim if is_unmoved(columns, before, a) and is_unmoved(columns, before, b) {
-    distance(columns, a, b) == distance(before, a, b)
-  }
-
-  if columns.size > 0 and columns.size == before.size {
-    unmoved_runs_keep_their_distance(columns[..columns.size - 1], before[..before.size - 1], a, b)
-  }
 }

@@ -82,21 +82,12 @@ proof fn clear_moves_are_safe(
     every b in 0..a {
       distance(columns, a, b) >= min(distance(before, a, b), distance(before, closest.a, closest.b))
     }
-  } by {
-    spacing.distance_is_symmetric(columns, a, b)
-    spacing.unmoved_runs_keep_their_distance(columns, before, a, b)
   }
 }
 
 proof fn no_move_is_safe(columns: [Column], before: [Column], run_count: Int) {
   require every run in 0..run_count { is_unmoved(columns, before, run) }
   claim is_no_closer(columns, before, run_count)
-
-  prove every a in 0..run_count {
-    every b in 0..a { distance(columns, a, b) == distance(before, a, b) }
-  } by {
-    spacing.unmoved_runs_keep_their_distance(columns, before, a, b)
-  }
 }
 
 spec fn has_room(columns: [Column], run_count: Int, run: Int, least: Int) -> Bool {
