@@ -16,7 +16,7 @@ pub fn parameters_of(first: Kind, others: [Kind?; 4]) -> List<Parameter> {
   parameters
 }
 
-fn parameter_of(kind: Kind, name: Str) -> Parameter {
+pub fn parameter_of(kind: Kind, name: Str) -> Parameter {
   match kind {
     :numeric => Parameter.numeric(name, -40.0, 125.0)
     :logarithmic => Parameter.logarithmic(name, 1e-5, 0.3)
