@@ -1,0 +1,17 @@
+fn printed(problem: Problem) -> Text { "{problem}" }
+
+test printed {
+  :no_parameters                     => "a plan needs at least one parameter"
+  :too_many_parameters(9)            => "a plan can have at most 9 parameters"
+  :repeated_name("rate")             => "two parameters are named rate"
+  :bad_bounds("rate")                => "rate needs finite bounds, with the lower one first"
+  :not_positive("rate")              => "rate is logarithmic, so its bounds have to be above zero"
+  :no_categories("alloy")            => "alloy needs at least one category"
+  :repeated_category("alloy", "tin") => "alloy lists tin twice"
+  :no_runs                           => "a plan needs at least one run"
+  :too_narrow("rate", 40)            => "the range of rate is too narrow to cut into 40 slices"
+  :not_covered("rate")               => "the runs don't cover the slices or categories of rate evenly"
+  :mismatched_run(2)                 => "run 2 doesn't have exactly the declared parameters"
+  :no_number("alloy")                => "the run has no number for alloy"
+  :no_category("rate")               => "the run has no category for rate"
+}
