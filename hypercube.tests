@@ -139,6 +139,19 @@ test "a saved plan doubles just as the original does" (
     == plan.doubled(edit rng, tries: 10).runs()
 }
 
+// Users keep these files between versions of the package.
+test "runs are saved in the same JSON as they always were" {
+  saved = `[{"values":{"x":{"number":0.25},"alloy":{"category":"tin"}}}]`
+  parameters = [Parameter.numeric("x", 0.0, 1.0), Parameter.categorical("alloy", ["tin"])]
+  expect json.encode(Plan.from_runs(parameters, json.decode<List<Run>>(saved)).runs()) == saved
+}
+
+test "saved runs may list their values in any order" {
+  runs = plan_for(furnace(), 3).runs()
+  restored = Plan.from_runs(furnace().reversed(), runs).runs()
+  expect restored == runs and restored[0].values.keys() == ["alloy", "cooling rate", "temperature"]
+}
+
 test "saved runs that don't cover a parameter are refused" {
   var runs = plan_for(furnace(), 3).runs()
   (name, value) = each(
@@ -182,6 +195,12 @@ test "scores that were worked out by hand" {
 
   single = plan_of([(0.5, 0.5)])
   expect single.spacing() is none and single.correlation() is none
+}
+
+test "rounding doesn't take a perfect correlation past 1" {
+  count = each(3..40)
+  diagonal = List.filled_by(count, index => (F64(index) + 0.5) / F64(count)).map(x => (x, x))
+  expect plan_of(diagonal).correlation() is some(correlation) and 0.999_999 < correlation <= 1.0
 }
 
 // Any floats at all, including the widest ranges and ones that have only a few floats in them.

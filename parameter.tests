@@ -20,8 +20,14 @@ test "two parameters can't share a name" {
 }
 
 test "bounds have to be finite and in order" {
-  (low, high) =
-    each((1.0, 1.0), (2.0, 1.0), (F64.nan(), 1.0), (1.0, F64.nan()), (1.0, F64.infinity()))
+  (low, high) = each(
+    (1.0, 1.0),
+    (2.0, 1.0),
+    (F64.nan(), 1.0),
+    (1.0, F64.nan()),
+    (1.0, F64.infinity()),
+    (-F64.infinity(), 1.0),
+  )
   expect check_parameters([Parameter.numeric("x", low, high)]) fails :bad_bounds("x")
   expect check_parameters([Parameter.logarithmic("x", low, high)]) fails :bad_bounds("x")
 }
