@@ -2,10 +2,12 @@
 
 pub module
 
+must terminate
+
 import random { Rng }
 import ./column { Column }
 import ./correlation
-import ./parameter { check_parameters }
+import ./parameter { check_parameters, max_parameters }
 import ./problem
 import ./run
 import ./search
@@ -25,7 +27,7 @@ pub const default_tries = 20_000
 // A plan never changes once it's made.
 pub type Plan { pub readonly run_count: Size, columns: List<Column> }
   claim @run_count >= 1 and every column in @columns { column.values.size == @run_count }
-  claim @columns.all_distinct(column => column.parameter.name)
+  claim @columns.size <= max_parameters and @columns.all_distinct(column => column.parameter.name)
 
 // Makes a plan in which each slice of each numeric range holds one run, and each parameter's
 // categories are used as evenly as they can be. It then swaps values between runs to push close

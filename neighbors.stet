@@ -1,13 +1,13 @@
 // Keeps track of the closest pair during a search, without comparing every pair after each swap.
 
 import ./column { Column }
-import ./spacing { distances_from, have_size }
+import ./spacing { distance, distances_from, have_size }
 import ./swap { Pair }
 
 // `bounds[run]` is never more than the distance from that run to its nearest neighbor. It's left
 // too low when a neighbor moves away, and is only made exact once it's the lowest of all.
 pub type Neighbors { pub readonly run_count: Size, fixed: Size, bounds: List<Int> }
-  where bounds.size == run_count
+  where bounds.size == run_count and fixed < run_count and run_count >= 2
 
 // The first `fixed` runs never move.
 pub fn Neighbors.new(run_count: Size, fixed: Size) -> Neighbors {
@@ -31,7 +31,16 @@ pub fn Neighbors.note_move(edit self, columns: [Column], run: Size) {
 pub fn Neighbors.closest_pair(edit self, columns: [Column]) -> Pair {
   proved require have_size(columns, @run_count)
 
+  // A pass that doesn't return makes one more bound exact, and that can only happen once for each.
+  spec var is_exact = List.filled(@run_count, false)
   loop {
+    invariant is_exact.size == @run_count and @bounds.size == @run_count
+    invariant every run, exact in is_exact {
+      if exact { is_nearest(columns, @run_count, run, @bounds[run]) }
+    }
+
+    decreases is_exact.count(exact => not exact)
+
     lowest = @bounds[@fixed..].find_min_by(bound => bound) else panic("some run may move")
     run = @fixed + lowest
     var distances = distances_from(columns, @run_count, run)
@@ -39,5 +48,12 @@ pub fn Neighbors.closest_pair(edit self, columns: [Column]) -> Pair {
     nearest = distances.find_min_by(apart => apart) else panic("there's another run")
     if distances[nearest] == @bounds[run] { return Pair { a: run, b: nearest } }
     @bounds[run] = distances[nearest]
+    spec is_exact[run] = true
   }
+}
+
+// This is the distance from a run to its nearest neighbor.
+spec fn is_nearest(columns: [Column], run_count: Int, run: Int, apart: Int) -> Bool {
+  (every other in 0..run_count { other == run or distance(columns, run, other) >= apart })
+    and any other in 0..run_count { other != run and distance(columns, run, other) == apart }
 }

@@ -27,7 +27,8 @@ pub fn Parameter.categorical(name: Str, take categories: List<Text>) -> Paramete
 // Fails with the first mistake in the declarations.
 pub fn check_parameters(parameters: [Parameter]) fails Problem {
   claim if succeeds {
-    parameters.all(parameter => parameter.has_usable_categories())
+    parameters.size <= max_parameters
+      and parameters.all(parameter => parameter.has_usable_categories())
       and parameters.all_distinct(parameter => parameter.name)
   }
 

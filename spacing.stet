@@ -2,6 +2,7 @@
 
 import ./axis { Position, steps_in_range }
 import ./column { Column }
+import ./parameter { max_parameters }
 
 // What one parameter adds to the distance between two runs. The cap makes any two different
 // categories equally far apart, and never affects a number.
@@ -15,9 +16,12 @@ pub fn distances_from(columns: [Column], run_count: Size, run: Size) -> List<Int
   proved require run < run_count and have_size(columns, run_count)
   claim result.size == run_count
   claim every other in 0..run_count { result[other] == distance(columns, run, other) }
+  claim every apart in result { 0 <= apart <= columns.size * (1 << 48) }
 
   var totals = List.filled(run_count, 0)
-  for column in columns {
+  for done, column in columns {
+    invariant totals.size == run_count and every total in totals { 0 <= total <= done * (1 << 48) }
+
     add_gaps(edit totals, column.positions, column.positions[run])
   }
 
@@ -55,8 +59,9 @@ pub fn in_ranges(squared: Int) -> F64 { F64(squared).sqrt() / F64(steps_in_range
 
 // The claims are written in terms of these definitions, which are never compiled.
 
+// Each column has this many runs, and there are few enough columns for a distance to fit in an Int.
 pub spec fn have_size(columns: [Column], run_count: Int) -> Bool {
-  every column in columns {
+  columns.size <= max_parameters and every column in columns {
     column.values.size == run_count and column.positions.size == run_count
   }
 }
