@@ -24,6 +24,9 @@ pub type Value = value.Value
 // This many are all that forty runs can use, and a plan of hundreds gains a little from more.
 pub const default_tries = 20_000
 
+// A list has room for 2^48 items, and a range has one more edge than it has slices.
+const max_runs = (1 << 48) - 1
+
 // A plan never changes once it's made.
 pub type Plan { pub readonly run_count: Size, columns: List<Column> }
   claim @run_count >= 1 and every column in @columns { column.values.size == @run_count }
@@ -42,6 +45,7 @@ pub fn Plan.new(
 
   check_parameters(parameters)
   if run_count < 1 { fail :no_runs }
+  if run_count > max_runs { fail :too_many_runs(max_runs) }
 
   var columns = List<Column>()
   for parameter in parameters { columns.push(Column.draw(parameter, run_count, edit rng)) }

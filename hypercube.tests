@@ -59,6 +59,7 @@ fn is_close(score: F64?, expected: F64?) -> Bool {
 
 test "a plan that can't be made is refused" {
   expect plan_for(furnace(), each(0, -1)) fails :no_runs
+  expect plan_for(furnace(), each(1 << 48, Int.max_value())) fails :too_many_runs(0xffff_ffff_ffff)
   expect plan_for([], 4) fails :no_parameters
   expect plan_for([Parameter.numeric("x", 1e16, 1e16 + 8.0)], 5) fails :too_narrow("x", 5)
 }

@@ -9,6 +9,7 @@ pub type Problem =
   | no_categories(Text)
   | repeated_category(Text, Text)
   | no_runs
+  | too_many_runs(Int)
   | too_narrow(Text, Int)
   | not_covered(Text)
   | mismatched_run(Int)
@@ -26,6 +27,7 @@ pub Problem is Shown {
       :no_categories(name) => "{name} needs at least one category"
       :repeated_category(name, category) => "{name} lists {category} twice"
       :no_runs => "a plan needs at least one run"
+      :too_many_runs(limit) => "a plan can have at most {limit} runs"
       :too_narrow(name, count) => "the range of {name} is too narrow to cut into {count} slices"
       :not_covered(name) => "the runs don't cover the slices or categories of {name} evenly"
       :mismatched_run(index) => "run {index} doesn't have exactly the declared parameters"

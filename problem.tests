@@ -9,6 +9,7 @@ test printed {
   :no_categories("alloy")            => "alloy needs at least one category"
   :repeated_category("alloy", "tin") => "alloy lists tin twice"
   :no_runs                           => "a plan needs at least one run"
+  :too_many_runs(9)                  => "a plan can have at most 9 runs"
   :too_narrow("rate", 40)            => "the range of rate is too narrow to cut into 40 slices"
   :not_covered("rate")               => "the runs don't cover the slices or categories of rate evenly"
   :mismatched_run(2)                 => "run 2 doesn't have exactly the declared parameters"
