@@ -13,8 +13,11 @@ pub const steps_in_range = 1 << 24
 
 pub type Position = Int where 0 <= it < 1 << 62
 
+// The limit keeps the last category's position in range.
+pub type Categories = List<Text> where 0 < it.size < 1 << 32
+
 // What a parameter's values have to cover.
-pub type Axis = slices(Slices) | categories(List<Text>)
+pub type Axis = slices(Slices) | categories(Categories)
 
 pub fn Axis.new(parameter: Parameter, run_count: Size) -> Axis fails Problem {
   require run_count >= 1

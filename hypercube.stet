@@ -3,6 +3,7 @@
 pub module
 
 must terminate
+must only panic explicitly
 
 import random { Rng }
 import ./column { Column }
@@ -30,7 +31,8 @@ const max_runs = (1 << 48) - 1
 // A plan never changes once it's made.
 pub type Plan { pub readonly run_count: Size, columns: List<Column> }
   claim @run_count >= 1 and every column in @columns { column.values.size == @run_count }
-  claim @columns.size <= max_parameters and @columns.all_distinct(column => column.parameter.name)
+  claim 1 <= @columns.size <= max_parameters
+    and @columns.all_distinct(column => column.parameter.name)
 
 // Makes a plan in which each slice of each numeric range holds one run, and each parameter's
 // categories are used as evenly as they can be. It then swaps values between runs to push close

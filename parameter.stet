@@ -27,7 +27,7 @@ pub fn Parameter.categorical(name: Str, take categories: List<Text>) -> Paramete
 // Fails with the first mistake in the declarations.
 pub fn check_parameters(parameters: [Parameter]) fails Problem {
   claim if succeeds {
-    parameters.size <= max_parameters
+    1 <= parameters.size <= max_parameters
       and parameters.all(parameter => parameter.has_usable_categories())
       and parameters.all_distinct(parameter => parameter.name)
   }
@@ -63,11 +63,12 @@ fn check_bounds(name: Str, low: F64, high: F64) fails Problem {
 
 fn first_repeat(names: [Text]) -> Text? {
   claim (result is none) == names.all_distinct(name => name)
+  claim if result is none { names.size < 1 << 32 }  // That's all that a Set has room for.
 
   var seen = Set<Text>()
   for at, name in names {
     invariant every other: Text { seen.has(other) == names[..at].has(other) }
-    invariant names[..at].all_distinct(other => other)
+    invariant seen.size == at and names[..at].all_distinct(other => other)
 
     if seen.has(name) { return name }
     seen.add(name)
@@ -78,7 +79,7 @@ fn first_repeat(names: [Text]) -> Text? {
 
 pub spec fn Parameter.has_usable_categories(self) -> Bool {
   if @domain is :categorical(names) {
-    names.size > 0 and names.all_distinct(name => name)
+    0 < names.size < 1 << 32 and names.all_distinct(name => name)
   } else {
     true
   }

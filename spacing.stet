@@ -7,6 +7,8 @@ import ./parameter { max_parameters }
 // What one parameter adds to the distance between two runs. The cap makes any two different
 // categories equally far apart, and never affects a number.
 pub fn gap(a: Position, b: Position) -> Int {
+  claim result == exact_gap(a, b) and 0 <= result <= 1 << 48
+
   steps = min((a - b).abs(), steps_in_range)
   steps * steps
 }
@@ -30,6 +32,7 @@ pub fn distances_from(columns: [Column], run_count: Size, run: Size) -> List<Int
 
 fn add_gaps(edit totals: [Int], positions: [Position], from: Position) {
   require totals.size == positions.size
+  proved require every total in totals { total < max_parameters * (1 << 48) }
   claim every run, total in totals { total == (old totals)[run] + exact_gap(from, positions[run]) }
 
   for run, position in positions { totals[run] += gap(from, position) }
@@ -66,7 +69,7 @@ pub spec fn have_size(columns: [Column], run_count: Int) -> Bool {
   }
 }
 
-spec fn exact_gap(a: Int, b: Int) -> Int { min((a - b) * (a - b), 1 << 48) }
+pub spec fn exact_gap(a: Int, b: Int) -> Int { min((a - b) * (a - b), 1 << 48) }
 
 pub spec fn distance(columns: [Column], a: Int, b: Int) -> Int {
   columns.sum(column => exact_gap(column.positions.get(a) else 0, column.positions.get(b) else 0))
@@ -85,6 +88,20 @@ pub spec fn is_smallest(columns: [Column], run_count: Int, least: Int) -> Bool {
 
 pub proof fn distance_is_symmetric(columns: [Column], a: Int, b: Int) {
   claim distance(columns, a, b) == distance(columns, b, a)
+}
+
+// Without one column's share, a distance has room for another.
+pub proof fn distance_has_room(columns: [Column], at: Int, a: Int, b: Int) {
+  require 0 <= at < columns.size
+  require 0 <= a < columns[at].positions.size and 0 <= b < columns[at].positions.size
+  claim distance(columns, a, b) - exact_gap(columns[at].positions[a], columns[at].positions[b])
+    <= (columns.size - 1) * (1 << 48)
+
+  distance_is_bounded(columns.without(at), a, b)
+}
+
+proof fn distance_is_bounded(columns: [Column], a: Int, b: Int) {
+  claim distance(columns, a, b) <= columns.size * (1 << 48)
 }
 
 pub spec fn is_unmoved(columns: [Column], before: [Column], run: Int) -> Bool {
