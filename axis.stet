@@ -74,16 +74,23 @@ pub fn Axis.accepts(self, values: [Value]) -> Bool {
 
 // Returns the nearest step to a number. Categories are placed a whole range apart.
 pub fn Axis.position_of(self, value: Value) -> Position {
+  proved require @has(value)
+
   match self {
-    :slices(slices) => {
-      steps = (slices.range.fraction_of(value.as_number()) * F64(steps_in_range)).round()
-      steps.to_int(0, steps_in_range) else panic("a number is inside its range")
-    }
+    :slices(slices) => nearest_step(slices.range, value.as_number())
     :categories(names) => {
-      index = names.find_where(name => value.is_category(name)) else panic("a category is listed")
+      index = names.find_where(name => value.is_category(name)) else never
       index * steps_in_range
     }
   }
+}
+
+// This is the package's only panic. The prover can't follow a logarithm, so it's left to the tests.
+pub fn nearest_step(range: Range, number: F64) -> Int {
+  claim 0 <= result <= steps_in_range
+
+  steps = (range.fraction_of(number) * F64(steps_in_range)).round()
+  steps.to_int(0, steps_in_range) else panic("a number is inside its range")
 }
 
 // The claims are written in terms of these definitions, which are never compiled.
@@ -93,6 +100,13 @@ pub spec fn Axis.is_covered_by(self, values: [Value]) -> Bool {
   match self {
     :slices(slices) => slices.are_each_used_once(values)
     :categories(names) => categories.is_balanced(names, values)
+  }
+}
+
+pub spec fn Axis.has(self, value: Value) -> Bool {
+  match self {
+    :slices(slices) => slices.spans(value)
+    :categories(names) => categories.is_listed(names, value)
   }
 }
 

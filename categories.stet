@@ -22,9 +22,10 @@ pub fn deal(names: [Text], earlier: [Value], count: Size, edit rng: Rng) -> List
       every b in tally { a <= b + 1 }
     }
 
+    invariant every total in tally { total <= earlier.size + dealt }
     invariant values.all(value => is_listed(names, value))
 
-    rarest = tally.find_min_by(total => total) else panic("there's at least one category")
+    rarest = tally.find_min_by(total => total) else never
     tally[rarest] += 1
     values.push(:category(order[rarest]))
   }
@@ -39,13 +40,14 @@ pub fn accepts(names: [Text], values: [Value]) -> Bool {
   claim result == is_balanced(names, values)
 
   tally = tally_of(names, values)
-  fewest = tally.min() else panic("there's at least one category")
+  fewest = tally.min() else never
   values.all(value => names.any(name => value.is_category(name)))
     and tally.all(total => total <= fewest + 1)
 }
 
 fn tally_of(names: [Text], values: [Value]) -> List<Int> {
   claim result.size == names.size and every i, name in names { result[i] == uses_of(name, values) }
+  claim every total in result { total <= values.size }
 
   names.map(name => values.count(value => value.is_category(name)))
 }

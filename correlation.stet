@@ -33,6 +33,7 @@ pub fn largest(columns: [Column], run_count: Size) -> F64? {
 
 // Centers the values and scales them to a length of 1, so that a dot product is a correlation.
 fn standardized(range: Range, values: [Value]) -> List<F64> {
+  proved require values.all(value => value is :number(_))
   claim result.size == values.size
 
   fractions = values.map(value => range.fraction_of(value.as_number()))

@@ -6,6 +6,7 @@ must terminate
 must only panic explicitly
 
 import random { Rng }
+import ./axis { nearest_step }
 import ./column { Column }
 import ./correlation
 import ./parameter { check_parameters, max_parameters }
@@ -43,6 +44,7 @@ pub fn Plan.new(
   edit rng: Rng,
   tries: Size = default_tries,
 ) -> Plan fails Problem {
+  claim never panics except [nearest_step]
   claim if succeeds { result.run_count == run_count and result.is_for(parameters) }
 
   check_parameters(parameters)
@@ -58,6 +60,7 @@ pub fn Plan.new(
 // Rebuilds a plan from its parameters and saved runs, so that it can be scored or doubled later. It
 // fails unless the runs cover every parameter as a new plan's would.
 pub fn Plan.from_runs(parameters: [Parameter], runs: [Run]) -> Plan fails Problem {
+  claim never panics except [nearest_step]
   claim if succeeds { result.run_count == runs.size and result.is_for(parameters) }
   claim if succeeds {
     every index, run in runs { result.has_run(index, run) }
@@ -71,7 +74,7 @@ pub fn Plan.from_runs(parameters: [Parameter], runs: [Run]) -> Plan fails Proble
 
   var columns = List<Column>()
   for parameter in parameters {
-    values = runs.map(run => run.values.get(parameter.name) else panic("each run was checked"))
+    values = runs.map(run => run.values.get(parameter.name) else never)
     columns.push(Column.restore(parameter, values))
   }
 
@@ -82,6 +85,7 @@ pub fn Plan.from_runs(parameters: [Parameter], runs: [Run]) -> Plan fails Proble
 // order. Each slice is cut in two, and the new runs take the halves that were left empty. They
 // swap values only with each other, to get away from all the runs, old and new.
 pub fn Plan.doubled(self, edit rng: Rng, tries: Size = default_tries) -> Plan fails Problem {
+  claim never panics except [nearest_step]
   claim if succeeds {
     result.run_count == 2 * @run_count and result.starts_with(self)
   }
@@ -93,6 +97,7 @@ pub fn Plan.doubled(self, edit rng: Rng, tries: Size = default_tries) -> Plan fa
 }
 
 pub fn Plan.runs(self) -> List<Run> {
+  claim never panics
   claim result.size == @run_count and every index, run in result { @has_run(index, run) }
 
   List.filled_by(@run_count, index => @run(index))
@@ -101,6 +106,7 @@ pub fn Plan.runs(self) -> List<Run> {
 // Runs are numbered from 0.
 pub fn Plan.run(self, index: Int) -> Run {
   require 0 <= index < @run_count
+  claim never panics
   claim @has_run(index, result)
 
   Run { values: Map.of(@columns, column => (column.parameter.name, column.values[index])) }
@@ -110,6 +116,8 @@ pub fn Plan.run(self, index: Int) -> Run {
 // slice includes its lower edge and not its upper one. Returns none unless a numeric or logarithmic
 // parameter has this name.
 pub fn Plan.slice_edges(self, name: Str) -> List<F64>? {
+  claim never panics
+
   column = try @columns.first_where(column => column.parameter.name == name)
   if column.axis is :slices(slices) { slices.edges } else { none }
 }
@@ -118,13 +126,19 @@ pub fn Plan.slice_edges(self, name: Str) -> List<F64>? {
 // better. Each range counts as 0 to 1 on its own scale, and different categories are 1 apart. This
 // compares every pair of runs each time that it's called.
 pub fn Plan.spacing(self) -> F64? {
+  claim never panics
+
   spacing.smallest(@columns, @run_count).map(squared => spacing.in_ranges(squared))
 }
 
 // Returns the largest absolute Pearson correlation between two numeric or logarithmic parameters,
 // each on its own scale. It's from 0 to 1, and smaller is better. Returns none unless there are at
 // least two such parameters and three runs.
-pub fn Plan.correlation(self) -> F64? { correlation.largest(@columns, @run_count) }
+pub fn Plan.correlation(self) -> F64? {
+  claim never panics
+
+  correlation.largest(@columns, @run_count)
+}
 
 // The claims are written in terms of these definitions, which are never compiled.
 

@@ -33,23 +33,25 @@ pub fn Neighbors.closest_pair(edit self, columns: [Column]) -> Pair {
 
   // A pass that doesn't return makes one more bound exact, and that can only happen once for each.
   spec var is_exact = List.filled(@run_count, false)
-  loop {
+  for pass in 0..@run_count + 1 {
     invariant is_exact.size == @run_count and @bounds.size == @run_count
     invariant every run, exact in is_exact {
       if exact { is_nearest(columns, @run_count, run, @bounds[run]) }
     }
 
-    decreases is_exact.count(exact => not exact)
+    invariant is_exact.count(exact => exact) == pass
 
-    lowest = @bounds[@fixed..].find_min_by(bound => bound) else panic("some run may move")
+    lowest = @bounds[@fixed..].find_min_by(bound => bound) else never
     run = @fixed + lowest
     var distances = distances_from(columns, @run_count, run)
     distances[run] = Int.max_value()
-    nearest = distances.find_min_by(apart => apart) else panic("there's another run")
+    nearest = distances.find_min_by(apart => apart) else never
     if distances[nearest] == @bounds[run] { return Pair { a: run, b: nearest } }
     @bounds[run] = distances[nearest]
     spec is_exact[run] = true
   }
+
+  never
 }
 
 // This is the distance from a run to its nearest neighbor.

@@ -70,6 +70,7 @@ pub fn Slices.accepts(self, values: [Value]) -> Bool {
   for done, value in values {
     invariant tally.size == @count() and values[..done].all(earlier => @spans(earlier))
     invariant every slice in 0..@count() { tally[slice] == @uses_of(slice, values[..done]) }
+    invariant every total in tally { total <= done }
 
     slice = @find(value) else return false
     tally[slice] += 1
@@ -107,7 +108,7 @@ pub fn Slices.draw_other_halves(self, earlier: [Value], edit rng: Rng) -> List<V
       @uses_of(half, values) == @uses_of(other_half(half), earlier[..done])
     }
 
-    half = @find(value) else panic("an earlier value is inside the range")
+    half = @find(value) else never
     values.push(@draw(other_half(half), edit rng))
   }
 

@@ -50,7 +50,7 @@ pub fn smallest(columns: [Column], run_count: Size) -> Int? {
     invariant if least is some(so_far) { is_smallest(columns, run, so_far) }
 
     distances = distances_from(columns, run_count, run)
-    nearest = distances[..run].min() else panic("there's an earlier run")
+    nearest = distances[..run].min() else never
     least = min(least else nearest, nearest)
   }
 

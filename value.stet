@@ -6,6 +6,8 @@ pub fn Value.is_category(self, name: Str) -> Bool { self is :category(chosen) an
 
 // For a value that's known to belong to a numeric or logarithmic parameter.
 pub fn Value.as_number(self) -> F64 {
-  :number(number) = self else panic("a numeric parameter's values are numbers")
+  require self is :number(_)
+
+  :number(number) = self else never
   number
 }
