@@ -5,7 +5,7 @@ import ./categories
 import ./parameter { Parameter }
 import ./problem { Problem }
 import ./range { Range }
-import ./slices { Slices }
+import ./slices { Slices, can_cut }
 import ./value { Value }
 
 // Distances are whole numbers of steps, so that comparing them is exact. A range has this many.
@@ -22,6 +22,7 @@ pub type Axis = slices(Slices) | categories(Categories)
 pub fn Axis.new(parameter: Parameter, run_count: Size) -> Axis fails Problem {
   require run_count >= 1
   proved require parameter.has_usable_categories()
+  claim succeeds == is_wide_enough(parameter, run_count)
   claim if succeeds { result.suits(parameter, run_count) }
 
   range = match parameter.domain {
@@ -48,6 +49,8 @@ pub fn Axis.draw(self, run_count: Size, edit rng: Rng) -> List<Value> {
 // if a range is too narrow for that.
 pub fn Axis.doubled(self, earlier: [Value], edit rng: Rng) -> (Axis, List<Value>)? {
   proved require @has_room_for(earlier.size) and @is_covered_by(earlier)
+  claim (result is none)
+    == (self is :slices(slices) and not can_cut(slices.range, 2 * earlier.size))
   claim if result is some((axis, added)) {
     added.size == earlier.size and axis.is_covered_by(earlier + added)
   }
@@ -114,6 +117,19 @@ pub spec fn Axis.has_room_for(self, run_count: Int) -> Bool {
   match self {
     :slices(slices) => slices.count() == run_count
     :categories(names) => names.size > 0 and names.all_distinct(name => name)
+  }
+}
+
+// The parameter's range, if it has one, has enough floats for this many slices.
+pub spec fn is_wide_enough(parameter: Parameter, run_count: Int) -> Bool {
+  if range_of(parameter) is some(range) { can_cut(range, run_count) } else { true }
+}
+
+pub spec fn range_of(parameter: Parameter) -> Range? {
+  match parameter.domain {
+    :numeric(low, high) => Range { scale: :linear, low, high }
+    :logarithmic(low, high) => Range { scale: :logarithmic, low, high }
+    :categorical(_) => none
   }
 }
 

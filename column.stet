@@ -2,7 +2,7 @@
 // slices and categories are claimed of this type.
 
 import random { Rng }
-import ./axis { Axis, Position }
+import ./axis { Axis, Position, is_wide_enough }
 import ./parameter { Parameter }
 import ./problem { Problem }
 import ./value { Value }
@@ -21,6 +21,7 @@ pub type Column {
 pub fn Column.draw(parameter: Parameter, run_count: Size, edit rng: Rng) -> Column fails Problem {
   require run_count >= 1
   proved require parameter.has_usable_categories()
+  claim succeeds == is_wide_enough(parameter, run_count)
   claim if succeeds {
     result.values.size == run_count and identical(result.parameter, parameter)
   }
@@ -44,6 +45,7 @@ pub fn Column.restore(parameter: Parameter, take values: List<Value>) -> Column 
 
 // Returns a column that has this one's values, and then as many new ones.
 pub fn Column.doubled(self, edit rng: Rng) -> Column fails Problem {
+  claim succeeds == is_wide_enough(@parameter, 2 * @values.size)
   claim if succeeds {
     result.values.size == 2 * @values.size and result.keeps(self, @values.size)
   }

@@ -6,10 +6,10 @@ must terminate
 must only panic explicitly
 
 import random { Rng }
-import ./axis { nearest_step }
+import ./axis { is_wide_enough, nearest_step }
 import ./column { Column }
 import ./correlation
-import ./parameter { check_parameters, max_parameters }
+import ./parameter { are_valid, check_parameters, max_parameters }
 import ./problem
 import ./run
 import ./search
@@ -45,6 +45,10 @@ pub fn Plan.new(
   tries: Size = default_tries,
 ) -> Plan fails Problem {
   claim never panics except [nearest_step]
+  claim succeeds
+    == (are_valid(parameters)
+      and 1 <= run_count < 1 << 48
+      and parameters.all(parameter => is_wide_enough(parameter, run_count)))
   claim if succeeds { result.run_count == run_count and result.is_for(parameters) }
 
   check_parameters(parameters)
@@ -86,6 +90,7 @@ pub fn Plan.from_runs(parameters: [Parameter], runs: [Run]) -> Plan fails Proble
 // swap values only with each other, to get away from all the runs, old and new.
 pub fn Plan.doubled(self, edit rng: Rng, tries: Size = default_tries) -> Plan fails Problem {
   claim never panics except [nearest_step]
+  claim succeeds == @columns.all(column => is_wide_enough(column.parameter, 2 * @run_count))
   claim if succeeds {
     result.run_count == 2 * @run_count and result.starts_with(self)
   }

@@ -26,10 +26,9 @@ pub fn Parameter.categorical(name: Str, take categories: List<Text>) -> Paramete
 
 // Fails with the first mistake in the declarations.
 pub fn check_parameters(parameters: [Parameter]) fails Problem {
+  claim succeeds == are_valid(parameters)
   claim if succeeds {
-    1 <= parameters.size <= max_parameters
-      and parameters.all(parameter => parameter.has_usable_categories())
-      and parameters.all_distinct(parameter => parameter.name)
+    parameters.all(parameter => parameter.has_usable_categories())
   }
 
   if parameters.is_empty() { fail :no_parameters }
@@ -75,6 +74,22 @@ fn first_repeat(names: [Text]) -> Text? {
   }
 
   none
+}
+
+// The claims are written in terms of these definitions, which are never compiled.
+
+pub spec fn are_valid(parameters: [Parameter]) -> Bool {
+  1 <= parameters.size <= 32_767
+    and parameters.all_distinct(parameter => parameter.name)
+    and parameters.all(parameter => parameter.is_valid())
+}
+
+spec fn Parameter.is_valid(self) -> Bool {
+  match @domain {
+    :numeric(low, high) => -F64.infinity() < low < high < F64.infinity()
+    :logarithmic(low, high) => 0.0 < low < high < F64.infinity()
+    :categorical(names) => names.size > 0 and names.all_distinct(name => name)
+  }
 }
 
 pub spec fn Parameter.has_usable_categories(self) -> Bool {

@@ -2,6 +2,7 @@
 // proofs, and the package's users can't import it.
 
 import random { Rng }
+import ./axis { is_wide_enough }
 import ./categories { uses_of }
 import ./hypercube { Parameter, Plan, Run, Value }
 
@@ -45,9 +46,11 @@ pub proof fn categories_are_level(plan: Plan, parameters: [Parameter], at: Size)
   }
 }
 
-// Doubling leaves each run with its number and its values.
+// Doubling is only refused if a range is too narrow, and leaves each run with its number and its
+// values.
 pub fn double(plan: Plan, parameters: [Parameter], edit rng: Rng, tries: Size) -> Plan {
   proved require plan.is_for(parameters)
+  claim succeeds == parameters.all(parameter => is_wide_enough(parameter, 2 * plan.run_count))
   claim if succeeds {
     result.is_for(parameters) and result.run_count == 2 * plan.run_count
   }

@@ -9,10 +9,12 @@ import ./value { Value }
 pub type Slices { pub readonly range: Range, pub readonly edges: List<F64> }
   claim @edges.size >= 2 and is_rising(@edges)
   claim @edges[0] == @range.low and @edges[@edges.size - 1] == @range.high
+  claim every index, at in @edges { identical(at, edge(@range, index, @edges.size - 1)) }
 
 // Returns none if the range is so narrow that floats can't tell that many slices apart.
 pub fn Slices.cut(range: Range, count: Size) -> Slices? {
   require count >= 1
+  claim (result is not none) == can_cut(range, count)
   claim if result is some(slices) { slices.count() == count and identical(slices.range, range) }
 
   edges = List.filled_by(count + 1, index => edge(range, index, count))
@@ -22,12 +24,29 @@ pub fn Slices.cut(range: Range, count: Size) -> Slices? {
 fn edge(range: Range, index: Int, count: Int) -> F64 {
   if index == 0 { return range.low }
   if index == count { return range.high }
-  range.number_at(F64(index) / F64(count))
+  (top, bottom) = reduced(index, count)
+  range.number_at(F64(top) / F64(bottom))
+}
+
+// Cancels the twos in a fraction. Floats would give 2/6 and 1/3 the same value anyway, but this
+// lets the prover see that a doubled plan has the edges that a rebuilt one gets.
+fn reduced(index: Int, count: Int) -> (Int, Int) {
+  claim result == without_twos(index, count)
+
+  var top = index, bottom = count
+  while top > 0 and top % 2 == 0 and bottom % 2 == 0 {
+    invariant without_twos(top, bottom) == without_twos(index, count)
+    decreases top
+
+    (top, bottom) = (top / 2, bottom / 2)
+  }
+
+  (top, bottom)
 }
 
 fn rises(edges: [F64]) -> Bool {
   require edges.size >= 2
-  claim if result { is_rising(edges) }
+  claim result == is_rising(edges)
 
   for index in 1..edges.size {
     if not (edges[index - 1] < edges[index]) { return false }
@@ -40,6 +59,7 @@ pub fn Slices.count(self) -> Size { @edges.size - 1 }
 
 // Cuts each slice in two. Returns none if floats can't tell the halves apart.
 pub fn Slices.halved(self) -> Slices? {
+  claim (result is not none) == can_cut(@range, 2 * @count())
   claim if result is some(halves) { halves.are_halves_of(self) }
 
   // The old edges are reused, so a number can only end up in one of its own slice's halves.
@@ -47,6 +67,10 @@ pub fn Slices.halved(self) -> Slices? {
   edges = List.filled_by(count + 1, index => {
     if index % 2 == 0 { @edges[index / 2] } else { edge(@range, index, count) }
   })
+
+  prove every index in 0..=count { identical(edges[index], edge(@range, index, count)) } by {
+    doubling_keeps_edge(@range, index / 2, @count())
+  }
 
   if rises(edges) { Slices { range: @range, edges } } else { none }
 }
@@ -133,6 +157,25 @@ fn Slices.draw(self, slice: Size, edit rng: Rng) -> Value {
 }
 
 // The claims are written in terms of these definitions, which are never compiled.
+
+// The range has enough floats that each slice's edges differ.
+pub spec fn can_cut(range: Range, count: Int) -> Bool {
+  count <= 1 << 56
+    and every slice in 0..count { edge(range, slice, count) < edge(range, slice + 1, count) }
+}
+
+spec fn without_twos(top: Int, bottom: Int) -> (Int, Int) {
+  if top > 0 and top % 2 == 0 and bottom % 2 == 0 {
+    without_twos(top / 2, bottom / 2)
+  } else {
+    (top, bottom)
+  }
+}
+
+proof fn doubling_keeps_edge(range: Range, index: Int, count: Int) {
+  require 0 <= index <= count <= 1 << 48
+  claim identical(edge(range, 2 * index, 2 * count), edge(range, index, count))
+}
 
 spec fn is_rising(edges: [F64]) -> Bool {
   every j in 0..edges.size {

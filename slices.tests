@@ -47,3 +47,15 @@ test "halving gives the same edges as cutting twice as many slices" (extra: u8) 
   slices = Slices.cut(range, count) else panic("the range is wide")
   expect slices.halved()?.edges == Slices.cut(range, 2 * count)?.edges
 }
+
+// The claims say that a range is refused just when two of its edges come out the same. This checks
+// that they don't, at any magnitude, when each slice has room for a few floats.
+test "a narrow range is cut if each slice has room" (size: F64, extra: u8) {
+  count = Int(extra) + 1
+  low = size.abs().clamp(1e-300, 1e300)
+  if low.is_nan() { return }
+
+  high = low * (1.0 + 8.0 * F64.epsilon() * F64(count))
+  expect cut(low, high, count) is not none and cut(-high, -low, count) is not none
+  expect Slices.cut(Range { scale: :logarithmic, low, high }, count) is not none
+}
