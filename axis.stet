@@ -5,7 +5,7 @@ import ./categories
 import ./parameter { Parameter }
 import ./problem { Problem }
 import ./range { Range }
-import ./slices { Slices, can_cut }
+import ./slices { Slices, can_cut, fill }
 import ./value { Value }
 
 // Distances are whole numbers of steps, so that comparing them is exact. A range has this many.
@@ -123,6 +123,19 @@ pub spec fn Axis.has_room_for(self, run_count: Int) -> Bool {
 // The parameter's range, if it has one, has enough floats for this many slices.
 pub spec fn is_wide_enough(parameter: Parameter, run_count: Int) -> Bool {
   if range_of(parameter) is some(range) { can_cut(range, run_count) } else { true }
+}
+
+// These could be a plan's values for the parameter.
+pub spec fn are_sound(parameter: Parameter, values: [Value]) -> Bool {
+  if parameter.domain is :categorical(names) { return categories.is_balanced(names, values) }
+  range_of(parameter) is some(range) and can_cut(range, values.size) and fill(range, values)
+}
+
+pub proof fn Axis.covering_is_sound(self, parameter: Parameter, values: [Value]) {
+  require @suits(parameter, values.size)
+  claim @is_covered_by(values) == are_sound(parameter, values)
+
+  if self is :slices(slices) { slices.depend_only_on_range(values) }
 }
 
 pub spec fn range_of(parameter: Parameter) -> Range? {

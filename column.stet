@@ -2,7 +2,7 @@
 // slices and categories are claimed of this type.
 
 import random { Rng }
-import ./axis { Axis, Position, is_wide_enough }
+import ./axis { Axis, Position, are_sound, is_wide_enough }
 import ./parameter { Parameter }
 import ./problem { Problem }
 import ./value { Value }
@@ -34,11 +34,13 @@ pub fn Column.draw(parameter: Parameter, run_count: Size, edit rng: Rng) -> Colu
 pub fn Column.restore(parameter: Parameter, take values: List<Value>) -> Column fails Problem {
   require values.size >= 1
   proved require parameter.has_usable_categories()
+  claim succeeds == are_sound(parameter, old values)
   claim if succeeds {
     identical(result.values, old values) and identical(result.parameter, parameter)
   }
 
   axis = Axis.new(parameter, values.size)
+  proof axis.covering_is_sound(parameter, values)
   if not axis.accepts(values) { fail :not_covered(parameter.name) }
   Column.of(parameter, axis, values)
 }

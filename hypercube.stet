@@ -6,12 +6,12 @@ must terminate
 must only panic explicitly
 
 import random { Rng }
-import ./axis { is_wide_enough, nearest_step }
+import ./axis { are_sound, is_wide_enough, nearest_step }
 import ./column { Column }
 import ./correlation
 import ./parameter { are_valid, check_parameters, max_parameters }
 import ./problem
-import ./run
+import ./run { values_named }
 import ./search
 import ./spacing
 import ./value
@@ -65,6 +65,7 @@ pub fn Plan.new(
 // fails unless the runs cover every parameter as a new plan's would.
 pub fn Plan.from_runs(parameters: [Parameter], runs: [Run]) -> Plan fails Problem {
   claim never panics except [nearest_step]
+  claim succeeds == (are_valid(parameters) and form_a_plan(parameters, runs))
   claim if succeeds { result.run_count == runs.size and result.is_for(parameters) }
   claim if succeeds {
     every index, run in runs { result.has_run(index, run) }
@@ -79,6 +80,7 @@ pub fn Plan.from_runs(parameters: [Parameter], runs: [Run]) -> Plan fails Proble
   var columns = List<Column>()
   for parameter in parameters {
     values = runs.map(run => run.values.get(parameter.name) else never)
+    prove identical(values, values_named(parameter.name, runs))
     columns.push(Column.restore(parameter, values))
   }
 
@@ -147,12 +149,22 @@ pub fn Plan.correlation(self) -> F64? {
 
 // The claims are written in terms of these definitions, which are never compiled.
 
+// There's a run, each has just these parameters, and each parameter is covered.
+pub spec fn form_a_plan(parameters: [Parameter], runs: [Run]) -> Bool {
+  runs.size >= 1
+    and (every run in runs {
+      run.values.size == parameters.size
+        and every parameter in parameters { run.values.has(parameter.name) }
+    })
+    and every parameter in parameters { are_sound(parameter, values_named(parameter.name, runs)) }
+}
+
 pub spec fn Plan.values_at(self, at: Int) -> [Value] {
   if 0 <= at < @columns.size { @columns[at].values } else { [] }
 }
 
 pub spec fn Plan.has_run(self, index: Int, run: Run) -> Bool {
-  every column in @columns {
+  run.values.size == @columns.size and every column in @columns {
     identical(run.values.get(column.parameter.name), column.values.get(index))
   }
 }
@@ -165,4 +177,16 @@ pub spec fn Plan.is_for(self, parameters: [Parameter]) -> Bool {
 pub spec fn Plan.starts_with(self, earlier: Plan) -> Bool {
   @columns.size == earlier.columns.size
     and every i, column in @columns { column.keeps(earlier.columns[i], earlier.run_count) }
+}
+
+pub proof fn Plan.runs_form_a_plan(self, parameters: [Parameter]) {
+  require @is_for(parameters)
+  claim form_a_plan(parameters, @runs())
+
+  prove every at, parameter in parameters {
+    are_sound(parameter, values_named(parameter.name, @runs()))
+  } by {
+    prove identical(values_named(parameter.name, @runs()), @columns[at].values)
+    @columns[at].axis.covering_is_sound(parameter, @columns[at].values)
+  }
 }

@@ -5,6 +5,8 @@ import random { Rng }
 import ./axis { is_wide_enough }
 import ./categories { uses_of }
 import ./hypercube { Parameter, Plan, Run, Value }
+import ./parameter { are_valid }
+import ./slices
 
 // Every slice of every numeric or logarithmic parameter holds exactly one run. Like the next law,
 // this is about any plan, whether it's new, doubled or rebuilt.
@@ -22,6 +24,17 @@ pub proof fn each_slice_holds_one_run(plan: Plan, parameters: [Parameter], at: S
         plan.runs().count(run => is_between(run, parameter.name, edges[slice], edges[slice + 1]))
           == 1
       }
+  }
+
+  // The proof is found without this step, but only after a long search.
+  if plan.slice_edges(parameter.name) is some(edges) {
+    spec values = plan.values_at(at)
+    prove every slice in 0..edges.size - 1 {
+      plan.runs().count(run => is_between(run, parameter.name, edges[slice], edges[slice + 1])) == 1
+    } by {
+      prove values.count(value => slices.is_between(value, edges[slice], edges[slice + 1])) == 1
+      counts_agree(plan.runs(), values, parameter.name, edges[slice], edges[slice + 1])
+    }
   }
 }
 
@@ -67,6 +80,32 @@ pub fn double(plan: Plan, parameters: [Parameter], edit rng: Rng, tries: Size) -
   }
 
   plan.doubled(edit rng, tries)
+}
+
+// Any plan's runs are accepted back, even if it has been doubled, and give the same runs again.
+pub fn rebuild(plan: Plan, parameters: [Parameter]) -> Plan {
+  proved require are_valid(parameters) and plan.is_for(parameters)
+  claim succeeds and result.run_count == plan.run_count
+  claim if succeeds {
+    every index in 0..plan.run_count {
+      every parameter in parameters {
+        identical(
+          result.runs()[index].values.get(parameter.name),
+          plan.runs()[index].values.get(parameter.name),
+        )
+      }
+    }
+  }
+
+  proof plan.runs_form_a_plan(parameters)
+  Plan.from_runs(parameters, plan.runs())
+}
+
+proof fn counts_agree(runs: [Run], values: [Value], name: Text, low: F64, high: F64) {
+  require runs.size == values.size
+  require every index, run in runs { identical(run.values.get(name), values.get(index)) }
+  claim runs.count(run => is_between(run, name, low, high))
+    == values.count(value => slices.is_between(value, low, high))
 }
 
 spec fn is_between(run: Run, name: Text, low: F64, high: F64) -> Bool {

@@ -24,3 +24,8 @@ pub fn Run.category(self, name: Str) -> Text fails Problem {
 pub fn Run.sets_exactly(self, parameters: [Parameter]) -> Bool {
   @values.size == parameters.size and parameters.all(parameter => @values.has(parameter.name))
 }
+
+// Each run's value for one parameter.
+pub spec fn values_named(name: Text, runs: [Run]) -> [Value] {
+  runs.map(run => run.values.get(name) else Value.number(F64.nan()))
+}

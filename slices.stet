@@ -164,6 +164,41 @@ pub spec fn can_cut(range: Range, count: Int) -> Bool {
     and every slice in 0..count { edge(range, slice, count) < edge(range, slice + 1, count) }
 }
 
+// Cutting the range into as many slices as there are values leaves one of them in each.
+pub spec fn fill(range: Range, values: [Value]) -> Bool {
+  values.size <= 1 << 56
+    and values.all(value => is_between(value, range.low, range.high))
+    and every slice in 0..values.size {
+      values.count(
+        value => is_between(
+          value,
+          edge(range, slice, values.size),
+          edge(range, slice + 1, values.size),
+        )
+      ) == 1
+    }
+}
+
+pub spec fn is_between(value: Value, low: F64, high: F64) -> Bool {
+  value is :number(number) and low <= number < high
+}
+
+// The range and the count decide the edges, so it doesn't matter how a Slices was made.
+pub proof fn Slices.depend_only_on_range(self, values: [Value]) {
+  require values.size == @count()
+  claim can_cut(@range, values.size) and @are_each_used_once(values) == fill(@range, values)
+
+  prove every slice in 0..values.size {
+    @uses_of(slice, values) == values.count(
+      value => is_between(
+        value,
+        edge(@range, slice, values.size),
+        edge(@range, slice + 1, values.size),
+      )
+    )
+  }
+}
+
 spec fn without_twos(top: Int, bottom: Int) -> (Int, Int) {
   if top > 0 and top % 2 == 0 and bottom % 2 == 0 {
     without_twos(top / 2, bottom / 2)
