@@ -78,6 +78,7 @@ pub fn Axis.accepts(self, values: [Value]) -> Bool {
 // Returns the nearest step to a number. Categories are placed a whole range apart.
 pub fn Axis.position_of(self, value: Value) -> Position {
   proved require @has(value)
+  claim result == @place_of(value)
 
   match self {
     :slices(slices) => nearest_step(slices.range, value.as_number())
@@ -90,7 +91,7 @@ pub fn Axis.position_of(self, value: Value) -> Position {
 
 // This is the package's only panic. The prover can't follow a logarithm, so it's left to the tests.
 pub fn nearest_step(range: Range, number: F64) -> Int {
-  claim 0 <= result <= steps_in_range
+  claim 0 <= result <= steps_in_range and result == step_of(range, number)
 
   steps = (range.fraction_of(number) * F64(steps_in_range)).round()
   steps.to_int(0, steps_in_range) else panic("a number is inside its range")
@@ -111,6 +112,20 @@ pub spec fn Axis.has(self, value: Value) -> Bool {
     :slices(slices) => slices.spans(value)
     :categories(names) => categories.is_listed(names, value)
   }
+}
+
+pub spec fn Axis.place_of(self, value: Value) -> Int {
+  match self {
+    :slices(slices) => if value is :number(number) { step_of(slices.range, number) } else { 0 }
+    :categories(names) =>
+      (names.find_where(name => value is :category(chosen) and chosen == name) else 0) * (1 << 24)
+  }
+}
+
+pub spec fn step_of(range: Range, number: F64) -> Int {
+  claim 0 <= result <= 1 << 24
+
+  (range.fraction_of(number) * 16_777_216.0).round().to_int(0, 16_777_216) else 0
 }
 
 pub spec fn Axis.has_room_for(self, run_count: Int) -> Bool {

@@ -16,7 +16,7 @@ pub type Column {
   claim @axis.suits(@parameter, @values.size)
   claim @axis.is_covered_by(@values)
   claim @positions.size == @values.size
-  claim every run, value in @values { @positions[run] == @axis.position_of(value) }
+  claim every run, value in @values { @positions[run] == @axis.place_of(value) }
 
 pub fn Column.draw(parameter: Parameter, run_count: Size, edit rng: Rng) -> Column fails Problem {
   require run_count >= 1

@@ -78,7 +78,12 @@ pub fn Plan.from_runs(parameters: [Parameter], runs: [Run]) -> Plan fails Proble
   }
 
   var columns = List<Column>()
-  for parameter in parameters {
+  for done, parameter in parameters {
+    invariant columns.size == done and every at, column in columns {
+      identical(column.parameter, parameters[at])
+        and identical(column.values, values_named(parameters[at].name, runs))
+    }
+
     values = runs.map(run => run.values.get(parameter.name) else never)
     prove identical(values, values_named(parameter.name, runs))
     columns.push(Column.restore(parameter, values))
@@ -134,6 +139,12 @@ pub fn Plan.slice_edges(self, name: Str) -> List<F64>? {
 // compares every pair of runs each time that it's called.
 pub fn Plan.spacing(self) -> F64? {
   claim never panics
+  claim (result is none) == (@run_count < 2)
+  claim if result is some(score) {
+    any least: Int {
+      @closest_pair_is(least) and identical(score, F64(least).sqrt() / 16_777_216.0)
+    }
+  }
 
   spacing.smallest(@columns, @run_count).map(squared => spacing.in_ranges(squared))
 }
@@ -169,6 +180,15 @@ pub spec fn Plan.has_run(self, index: Int, run: Run) -> Bool {
   }
 }
 
+// No two runs are closer than this squared distance, in steps.
+pub spec fn Plan.is_spaced_by(self, least: Int) -> Bool {
+  spacing.are_apart(@columns, @run_count, least)
+}
+
+pub spec fn Plan.closest_pair_is(self, least: Int) -> Bool {
+  @is_spaced_by(least) and not @is_spaced_by(least + 1)
+}
+
 pub spec fn Plan.is_for(self, parameters: [Parameter]) -> Bool {
   @columns.size == parameters.size
     and every i, column in @columns { identical(column.parameter, parameters[i]) }
@@ -188,5 +208,20 @@ pub proof fn Plan.runs_form_a_plan(self, parameters: [Parameter]) {
   } by {
     prove identical(values_named(parameter.name, @runs()), @columns[at].values)
     @columns[at].axis.covering_is_sound(parameter, @columns[at].values)
+  }
+}
+
+// The positions that a plan keeps give the distances between the runs that it returns.
+pub proof fn Plan.measures_its_runs(self, parameters: [Parameter], least: Int) {
+  require @is_for(parameters)
+  claim @is_spaced_by(least) == spacing.runs_are_apart(parameters, @runs(), least)
+
+  spec runs = @runs()
+  prove every a in 0..@run_count {
+    every b in 0..a {
+      spacing.distance(@columns, a, b) == spacing.distance_between(parameters, runs[a], runs[b])
+    }
+  } by {
+    spacing.distance_is_between_runs(@columns, parameters, runs, a, b)
   }
 }

@@ -7,6 +7,7 @@ import ./categories { uses_of }
 import ./hypercube { Parameter, Plan, Run, Value }
 import ./parameter { are_valid }
 import ./slices
+import ./spacing { runs_are_apart }
 
 // Every slice of every numeric or logarithmic parameter holds exactly one run. Like the next law,
 // this is about any plan, whether it's new, doubled or rebuilt.
@@ -99,6 +100,28 @@ pub fn rebuild(plan: Plan, parameters: [Parameter]) -> Plan {
 
   proof plan.runs_form_a_plan(parameters)
   Plan.from_runs(parameters, plan.runs())
+}
+
+// The spacing is the distance between the closest two of the runs that a caller gets.
+pub proof fn spacing_is_the_closest_pair(plan: Plan, parameters: [Parameter]) {
+  require plan.is_for(parameters)
+  claim (plan.spacing() is none) == (plan.run_count == 1)
+  claim if plan.spacing() is some(score) {
+    any least: Int {
+      runs_are_apart(parameters, plan.runs(), least)
+        and not runs_are_apart(parameters, plan.runs(), least + 1)
+        and identical(score, F64(least).sqrt() / 16_777_216.0)
+    }
+  }
+
+  prove every least: Int {
+    plan.closest_pair_is(least)
+      == (runs_are_apart(parameters, plan.runs(), least)
+        and not runs_are_apart(parameters, plan.runs(), least + 1))
+  } by {
+    plan.measures_its_runs(parameters, least)
+    plan.measures_its_runs(parameters, least + 1)
+  }
 }
 
 proof fn counts_agree(runs: [Run], values: [Value], name: Text, low: F64, high: F64) {

@@ -1,8 +1,10 @@
 // Measures how far apart runs are. Every distance here is squared, and is in steps (see axis.stet).
 
-import ./axis { Position, steps_in_range }
+import ./axis { Position, range_of, step_of, steps_in_range }
 import ./column { Column }
-import ./parameter { max_parameters }
+import ./parameter { Parameter, max_parameters }
+import ./run { Run }
+import ./value { Value }
 
 // What one parameter adds to the distance between two runs. The cap makes any two different
 // categories equally far apart, and never affects a number.
@@ -107,4 +109,83 @@ proof fn distance_is_bounded(columns: [Column], a: Int, b: Int) {
 pub spec fn is_unmoved(columns: [Column], before: [Column], run: Int) -> Bool {
   columns.size == before.size
     and every i, column in columns { column.positions.get(run) == before[i].positions.get(run) }
+}
+
+// The distance again, worked out from just the declarations and two runs that a caller holds.
+pub spec fn distance_between(parameters: [Parameter], a: Run, b: Run) -> Int {
+  parameters.sum(
+    parameter => gap_between(parameter, a.values.get(parameter.name), b.values.get(parameter.name))
+  )
+}
+
+pub spec fn runs_are_apart(parameters: [Parameter], runs: [Run], least: Int) -> Bool {
+  every a in 0..runs.size {
+    every b in 0..a { distance_between(parameters, runs[a], runs[b]) >= least }
+  }
+}
+
+spec fn gap_between(parameter: Parameter, a: Value?, b: Value?) -> Int {
+  if range_of(parameter) is some(range) and a is some(:number(x)) and b is some(:number(y)) {
+    steps = step_of(range, x) - step_of(range, y)
+    return steps * steps
+  }
+
+  if a == b { 0 } else { 1 << 48 }
+}
+
+proof fn gap_is_between_values(column: Column, a: Int, b: Int) {
+  require 0 <= a < column.values.size and 0 <= b < column.values.size
+  claim exact_gap(column.positions[a], column.positions[b])
+    == gap_between(column.parameter, column.values.get(a), column.values.get(b))
+
+  (x, y) = (column.values[a], column.values[b])
+  prove column.axis.has(x) and column.axis.has(y)
+  prove column.positions[a] == column.axis.place_of(x)
+    and column.positions[b] == column.axis.place_of(y)
+  match column.axis {
+    :slices(slices) => {
+      prove identical(range_of(column.parameter), some(slices.range))
+      if x is :number(first) and y is :number(second) {
+        near_gap(step_of(slices.range, first), step_of(slices.range, second))
+      }
+    }
+    :categories(_) => {
+      prove range_of(column.parameter) is none
+      prove if x == y {
+        column.positions[a] == column.positions[b]
+      } else {
+        (column.positions[a] - column.positions[b]).abs() >= 1 << 24
+      }
+
+      near_gap(column.positions[a], column.positions[b])
+    }
+  }
+}
+
+proof fn near_gap(a: Int, b: Int) {
+  claim exact_gap(a, b) == if (a - b).abs() >= 1 << 24 { 1 << 48 } else { (a - b) * (a - b) }
+  claim if (a - b).abs() <= 1 << 24 { exact_gap(a, b) == (a - b) * (a - b) }
+}
+
+pub proof fn distance_is_between_runs(
+  columns: [Column],
+  parameters: [Parameter],
+  runs: [Run],
+  a: Int,
+  b: Int,
+) {
+  require 0 <= a < runs.size and 0 <= b < runs.size and have_size(columns, runs.size)
+  require columns.size == parameters.size and every at, column in columns {
+    identical(column.parameter, parameters[at])
+      and identical(runs[a].values.get(column.parameter.name), column.values.get(a))
+      and identical(runs[b].values.get(column.parameter.name), column.values.get(b))
+  }
+
+  claim distance(columns, a, b) == distance_between(parameters, runs[a], runs[b])
+
+  if columns.size > 0 {
+    last = columns.size - 1
+    gap_is_between_values(columns[last], a, b)
+    distance_is_between_runs(columns[..last], parameters[..last], runs, a, b)
+  }
 }
