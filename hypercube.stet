@@ -14,6 +14,7 @@ import ./problem
 import ./run { values_named }
 import ./search
 import ./spacing
+import ./swap
 import ./value
 
 pub type Parameter = parameter.Parameter
@@ -50,6 +51,15 @@ pub fn Plan.new(
       and 1 <= run_count < 1 << 48
       and parameters.all(parameter => is_wide_enough(parameter, run_count)))
   claim if succeeds { result.run_count == run_count and result.is_for(parameters) }
+  claim if succeeds {
+    result.comes_from(as_drawn(parameters, run_count, old rng), tries)
+  }
+
+  Plan.draw(parameters, run_count, edit rng).improved(0, tries, edit rng)
+}
+
+fn Plan.draw(parameters: [Parameter], run_count: Int, edit rng: Rng) -> Plan fails Problem {
+  claim if succeeds { result.run_count == run_count and result.is_for(parameters) }
 
   check_parameters(parameters)
   if run_count < 1 { fail :no_runs }
@@ -57,8 +67,18 @@ pub fn Plan.new(
 
   var columns = List<Column>()
   for parameter in parameters { columns.push(Column.draw(parameter, run_count, edit rng)) }
-  search.improve(edit columns, run_count, 0, tries, edit rng)
   Plan { run_count, columns }
+}
+
+// Swaps values among all but the first `fixed` runs.
+fn Plan.improved(take self, fixed: Size, tries: Size, edit rng: Rng) -> Plan {
+  require fixed <= @run_count
+  claim result.comes_from(old self, tries)
+  claim swap.improves_on(result.columns, (old self).columns, result.run_count, fixed)
+
+  var columns = take @columns
+  search.improve(edit columns, @run_count, fixed, tries, edit rng)
+  Plan { run_count: @run_count, columns }
 }
 
 // Rebuilds a plan from its parameters and saved runs, so that it can be scored or doubled later. It
@@ -102,9 +122,18 @@ pub fn Plan.doubled(self, edit rng: Rng, tries: Size = default_tries) -> Plan fa
     result.run_count == 2 * @run_count and result.starts_with(self)
   }
 
+  claim if succeeds { result.comes_from(@as_extended(old rng), tries) }
+
+  @extend(edit rng).improved(@run_count, tries, edit rng)
+}
+
+fn Plan.extend(self, edit rng: Rng) -> Plan fails Problem {
+  claim if succeeds {
+    result.run_count == 2 * @run_count and result.starts_with(self)
+  }
+
   var columns = List<Column>()
   for column in @columns { columns.push(column.doubled(edit rng)) }
-  search.improve(edit columns, 2 * @run_count, @run_count, tries, edit rng)
   Plan { run_count: 2 * @run_count, columns }
 }
 
@@ -158,7 +187,27 @@ pub fn Plan.correlation(self) -> F64? {
   correlation.largest(@columns, @run_count)
 }
 
+// A claim can't make a call that edits the generator, so these two make it on a copy.
+
+fn as_drawn(parameters: [Parameter], run_count: Int, rng: Rng) -> Plan {
+  var same = copy rng
+  Plan.draw(parameters, run_count, edit same)
+}
+
+fn Plan.as_extended(self, rng: Rng) -> Plan {
+  var same = copy rng
+  @extend(edit same)
+}
+
 // The claims are written in terms of these definitions, which are never compiled.
+
+// The search began with the `drawn` plan, and left its closest pair no closer. With no tries, it
+// changed nothing.
+pub spec fn Plan.comes_from(self, drawn: Plan, tries: Int) -> Bool {
+  @run_count == drawn.run_count
+    and swap.is_no_closer(@columns, drawn.columns, @run_count)
+    and (tries > 0 or identical(@columns, drawn.columns))
+}
 
 // There's a run, each has just these parameters, and each parameter is covered.
 pub spec fn form_a_plan(parameters: [Parameter], runs: [Run]) -> Bool {

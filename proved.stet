@@ -124,11 +124,69 @@ pub proof fn spacing_is_the_closest_pair(plan: Plan, parameters: [Parameter]) {
   }
 }
 
+// A new plan's closest pair is no closer than it would have been with no swaps.
+pub fn swapping_helps(
+  parameters: [Parameter],
+  run_count: Int,
+  rng: Rng,
+  tries: Size,
+) -> (Plan, Plan) {
+  claim if succeeds { is_no_closer(parameters, result.0.runs(), result.1.runs()) }
+
+  var first = copy rng, second = copy rng
+  swapped = Plan.new(parameters, run_count, edit first, tries)
+  unswapped = Plan.new(parameters, run_count, edit second, tries: 0)
+  proof runs_follow_plans(swapped, unswapped, parameters)
+  (swapped, unswapped)
+}
+
+// The same goes for a doubled plan, whose closest pair may be any two runs, old or new.
+pub fn swapping_helps_doubled(
+  plan: Plan,
+  parameters: [Parameter],
+  rng: Rng,
+  tries: Size,
+) -> (Plan, Plan) {
+  proved require plan.is_for(parameters)
+  claim if succeeds { is_no_closer(parameters, result.0.runs(), result.1.runs()) }
+
+  var first = copy rng, second = copy rng
+  swapped = plan.doubled(edit first, tries)
+  unswapped = plan.doubled(edit second, tries: 0)
+  proof runs_follow_plans(swapped, unswapped, parameters)
+  (swapped, unswapped)
+}
+
+proof fn runs_follow_plans(plan: Plan, other: Plan, parameters: [Parameter]) {
+  require plan.is_for(parameters) and other.is_for(parameters)
+  require every least: Int {
+    if other.is_spaced_by(least) { plan.is_spaced_by(least) }
+  }
+
+  claim is_no_closer(parameters, plan.runs(), other.runs())
+
+  prove every least: Int {
+    if runs_are_apart(parameters, other.runs(), least) {
+      runs_are_apart(parameters, plan.runs(), least)
+    }
+  } by {
+    plan.measures_its_runs(parameters, least)
+    other.measures_its_runs(parameters, least)
+  }
+}
+
 proof fn counts_agree(runs: [Run], values: [Value], name: Text, low: F64, high: F64) {
   require runs.size == values.size
   require every index, run in runs { identical(run.values.get(name), values.get(index)) }
   claim runs.count(run => is_between(run, name, low, high))
     == values.count(value => slices.is_between(value, low, high))
+}
+
+// The closest two of these runs are at least as far apart as the closest two of the others.
+spec fn is_no_closer(parameters: [Parameter], runs: [Run], others: [Run]) -> Bool {
+  every least: Int {
+    if runs_are_apart(parameters, others, least) { runs_are_apart(parameters, runs, least) }
+  }
 }
 
 spec fn is_between(run: Run, name: Text, low: F64, high: F64) -> Bool {

@@ -8,7 +8,7 @@ import random { Rng }
 import ./column { Column }
 import ./neighbors { Neighbors }
 import ./spacing { distances_from, gap, have_size }
-import ./swap { Pair, improves_on, try_swap }
+import ./swap { Pair, improves_on, is_no_closer, try_swap }
 
 // How often a try starts from the closest pair. More helps a large plan, and less a small one.
 const closest_pair_share = 0.25
@@ -18,14 +18,20 @@ const closest_pair_share = 0.25
 pub fn improve(edit columns: [Column], run_count: Size, fixed: Size, tries: Size, edit rng: Rng) {
   proved require fixed <= run_count and have_size(columns, run_count)
   claim improves_on(columns, old columns, run_count, fixed)
+  claim if tries == 0 { identical(columns, old columns) }
 
   if tries == 0 or run_count - fixed < 2 { return }
 
   var neighbors = Neighbors.new(run_count, fixed)
   var closest = neighbors.closest_pair(columns)
+  spec var previous = columns
   for _ in 0..tries {
     invariant improves_on(columns, old columns, run_count, fixed)
 
+    // The rule is about each swap, so a try can't give back what earlier ones gained.
+    invariant is_no_closer(columns, previous, run_count)
+
+    spec previous = columns
     runs = pick_runs(fixed, run_count, closest, edit rng)
     at = best_column(columns, run_count, runs) else continue
     if try_swap(edit columns, run_count, at, runs, closest) {
