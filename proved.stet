@@ -7,7 +7,7 @@ import ./categories { uses_of }
 import ./hypercube { Parameter, Plan, Run, Value }
 import ./parameter { are_valid }
 import ./slices
-import ./spacing { runs_are_apart }
+import ./spacing { distance_between, runs_are_apart }
 
 // Every slice of every numeric or logarithmic parameter holds exactly one run. Like the next law,
 // this is about any plan, whether it's new, doubled or rebuilt.
@@ -155,6 +155,56 @@ pub fn swapping_helps_doubled(
   unswapped = plan.doubled(edit second, tries: 0)
   proof runs_follow_plans(swapped, unswapped, parameters)
   (swapped, unswapped)
+}
+
+// The old runs are as far apart as they were, so doubling can only bring the closest pair closer.
+pub fn doubling_never_spreads(
+  plan: Plan,
+  parameters: [Parameter],
+  edit rng: Rng,
+  tries: Size,
+) -> Plan {
+  proved require plan.is_for(parameters)
+  claim if succeeds { is_no_closer(parameters, plan.runs(), result.runs()) }
+
+  bigger = double(plan, parameters, edit rng, tries)
+  prove every a in 0..plan.run_count {
+    every b in 0..a {
+      distance_between(parameters, plan.runs()[a], plan.runs()[b])
+        == distance_between(parameters, bigger.runs()[a], bigger.runs()[b])
+    }
+  }
+
+  bigger
+}
+
+// So the last three laws hold of `spacing` too. The prover can't tell that a square root keeps two
+// floats in order, so this allows for its rounding.
+pub proof fn scores_follow_runs(plan: Plan, other: Plan, parameters: [Parameter]) {
+  require plan.is_for(parameters) and other.is_for(parameters)
+  require is_no_closer(parameters, plan.runs(), other.runs())
+  claim if plan.spacing() is some(score) and other.spacing() is some(other_score) {
+    score >= other_score - 1e-12
+  }
+
+  prove every least: Int {
+    every other_least: Int {
+      if plan.closest_pair_is(least) and other.closest_pair_is(other_least) {
+        0 <= other_least <= least
+          and F64(least).sqrt() / 16_777_216.0 >= F64(other_least).sqrt() / 16_777_216.0 - 1e-12
+      }
+    }
+  } by {
+    plan.measures_its_runs(parameters, other_least)
+    other.measures_its_runs(parameters, other_least)
+    prove other.is_spaced_by(0)
+    if 0 <= other_least <= least { root_keeps_order(other_least, least) }
+  }
+}
+
+proof fn root_keeps_order(a: Int, b: Int) {
+  require 0 <= a <= b <= Int.max_value()
+  claim F64(b).sqrt() / 16_777_216.0 >= F64(a).sqrt() / 16_777_216.0 - 1e-12
 }
 
 proof fn runs_follow_plans(plan: Plan, other: Plan, parameters: [Parameter]) {
