@@ -44,7 +44,7 @@ pub fn Plan.new(
   run_count: Int,
   edit rng: Rng,
   tries: Size = default_tries,
-) -> Plan fails Problem {
+) -> Plan fails Problem uses nothing {
   claim never panics except [nearest_step]
   claim succeeds
     == (are_valid(parameters)
@@ -115,7 +115,8 @@ pub fn Plan.from_runs(parameters: [Parameter], runs: [Run]) -> Plan fails Proble
 // Returns a plan with twice the runs, which starts with this plan's, unchanged and in the same
 // order. Each slice is cut in two, and the new runs take the halves that were left empty. They
 // swap values only with each other, to get away from all the runs, old and new.
-pub fn Plan.doubled(self, edit rng: Rng, tries: Size = default_tries) -> Plan fails Problem {
+pub fn Plan.doubled(self, edit rng: Rng, tries: Size = default_tries) -> Plan fails Problem
+    uses nothing {
   claim never panics except [nearest_step]
   claim succeeds == @columns.all(column => is_wide_enough(column.parameter, 2 * @run_count))
   claim if succeeds {

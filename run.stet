@@ -12,11 +12,23 @@ pub Run is Json
 
 // Returns the value of a numeric or logarithmic parameter.
 pub fn Run.number(self, name: Str) -> F64 fails Problem {
+  claim if @values.get(name) is some(:number(number)) {
+    succeeds and identical(result, number)
+  } else {
+    fails
+  }
+
   if @values.get(name) is some(:number(number)) { number } else { fail :no_number(name) }
 }
 
 // Returns the value of a categorical parameter.
 pub fn Run.category(self, name: Str) -> Text fails Problem {
+  claim if @values.get(name) is some(:category(category)) {
+    succeeds and result == category
+  } else {
+    fails
+  }
+
   if @values.get(name) is some(:category(category)) { category } else { fail :no_category(name) }
 }
 
