@@ -34,7 +34,6 @@ pub fn Neighbors.closest_pair(edit self, columns: [Column]) -> Pair {
   // A pass that doesn't return makes one more bound exact, and that can only happen once for each.
   spec var is_exact = List.filled(@run_count, false)
   for pass in 0..@run_count + 1 {
-    invariant is_exact.size == @run_count and @bounds.size == @run_count
     invariant every run, exact in is_exact {
       if exact { is_nearest(columns, @run_count, run, @bounds[run]) }
     }

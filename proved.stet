@@ -120,7 +120,6 @@ pub proof fn spacing_is_the_closest_pair(plan: Plan, parameters: [Parameter]) {
         and not runs_are_apart(parameters, plan.runs(), least + 1))
   } by {
     plan.measures_its_runs(parameters, least)
-    plan.measures_its_runs(parameters, least + 1)
   }
 }
 
@@ -196,15 +195,7 @@ pub proof fn scores_follow_runs(plan: Plan, other: Plan, parameters: [Parameter]
     }
   } by {
     plan.measures_its_runs(parameters, other_least)
-    other.measures_its_runs(parameters, other_least)
-    prove other.is_spaced_by(0)
-    if 0 <= other_least <= least { root_keeps_order(other_least, least) }
   }
-}
-
-proof fn root_keeps_order(a: Int, b: Int) {
-  require 0 <= a <= b <= Int.max_value()
-  claim F64(b).sqrt() / 16_777_216.0 >= F64(a).sqrt() / 16_777_216.0 - 1e-12
 }
 
 proof fn runs_follow_plans(plan: Plan, other: Plan, parameters: [Parameter]) {
@@ -221,7 +212,6 @@ proof fn runs_follow_plans(plan: Plan, other: Plan, parameters: [Parameter]) {
     }
   } by {
     plan.measures_its_runs(parameters, least)
-    other.measures_its_runs(parameters, least)
   }
 }
 

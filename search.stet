@@ -83,6 +83,8 @@ fn best_column(columns: [Column], run_count: Size, runs: Pair) -> Size? {
     var total = 0.0
     for other, position in column.positions {
       if other == runs.a or other == runs.b { continue }
+
+      // Each sum below trades one column's share of a distance for another, so it can't overflow.
       proof spacing.distance_has_room(columns, at, runs.a, other)
       proof spacing.distance_has_room(columns, at, runs.b, other)
       shift = gap(b, position) - gap(a, position)

@@ -35,7 +35,6 @@ fn reduced(index: Int, count: Int) -> (Int, Int) {
 
   var top = index, bottom = count
   while top > 0 and top % 2 == 0 and bottom % 2 == 0 {
-    invariant without_twos(top, bottom) == without_twos(index, count)
     decreases top
 
     (top, bottom) = (top / 2, bottom / 2)

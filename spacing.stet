@@ -98,12 +98,6 @@ pub proof fn distance_has_room(columns: [Column], at: Int, a: Int, b: Int) {
   require 0 <= a < columns[at].positions.size and 0 <= b < columns[at].positions.size
   claim distance(columns, a, b) - exact_gap(columns[at].positions[a], columns[at].positions[b])
     <= (columns.size - 1) * (1 << 48)
-
-  distance_is_bounded(columns.without(at), a, b)
-}
-
-proof fn distance_is_bounded(columns: [Column], a: Int, b: Int) {
-  claim distance(columns, a, b) <= columns.size * (1 << 48)
 }
 
 pub spec fn is_unmoved(columns: [Column], before: [Column], run: Int) -> Bool {
@@ -139,12 +133,8 @@ proof fn gap_is_between_values(column: Column, a: Int, b: Int) {
     == gap_between(column.parameter, column.values.get(a), column.values.get(b))
 
   (x, y) = (column.values[a], column.values[b])
-  prove column.axis.has(x) and column.axis.has(y)
-  prove column.positions[a] == column.axis.place_of(x)
-    and column.positions[b] == column.axis.place_of(y)
   match column.axis {
     :slices(slices) => {
-      prove identical(range_of(column.parameter), some(slices.range))
       if x is :number(first) and y is :number(second) {
         near_gap(step_of(slices.range, first), step_of(slices.range, second))
       }
@@ -156,8 +146,6 @@ proof fn gap_is_between_values(column: Column, a: Int, b: Int) {
       } else {
         (column.positions[a] - column.positions[b]).abs() >= 1 << 24
       }
-
-      near_gap(column.positions[a], column.positions[b])
     }
   }
 }
