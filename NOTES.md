@@ -13,9 +13,12 @@
 5. I'm never given a value outside my range, or a category that I didn't declare.
 6. The scores describe the plan that I was given.
 7. The same parameters and random numbers give me the same plan.
+8. Valid parameters are accepted, and so are the saved runs of any plan that I was given.
+9. Every call ends, and bad parameters or runs get a Problem and not a crash.
 
 ## Other rules that a user would notice
 - A value is drawn from anywhere in its slice, and not from the middle, which doubling would turn into an edge.
+- Before any swap, each parameter's values are in a random order of their own, and so are the ones that doubling adds.
 - The high bound itself is never drawn, and saved runs that have it are refused.
 - When the runs don't divide evenly among the categories, the random numbers decide which get the spare ones. With more categories than runs, some go unused.
 - Names have to differ, and so do a parameter's categories. Both are compared exactly.

@@ -45,17 +45,34 @@ A call that's refused fails with a `Problem`, which prints as a sentence. demo/m
 Forty runs of five parameters take about 30 ms, a thousand runs of ten about 2 s, and ten thousand about 20 s. Most of that is the tries.
 
 ## What's proved
-These are about any plan that you're given, whether it's new, doubled or rebuilt (proved.stet).
-- Every slice of every numeric or logarithmic parameter holds exactly one run. The slices are the ones that `slice_edges` returns, and they go from your low bound to your high one.
+The claims are in hypercube.stet and proved.stet. `stet add` checks those that rule out panics, which takes about half a minute.
+
+**Any plan that you're given,** whether it's new, doubled or rebuilt:
+- Every slice of every numeric or logarithmic parameter holds exactly one run. The slices are the ones that `slice_edges` returns, and they go from your low bound to your high one. That they're equally wide, or of equal ratio, is only tested.
 - Every number is inside its range, and every category is one that you declared.
 - A parameter's category counts differ by at most one.
 - A doubled plan has twice the runs, and the earlier ones keep their places and their values.
 
-No swap that's kept brings the closest pair closer (swap.stet), and nor does the search as a whole. The search proposes swaps, and each is checked as it's made. `spacing` finds the closest of all the pairs. Both work on positions that are rounded to 2^-24 of a range.
+**The closest pair.** These measure the runs that you get back, with each number rounded to 2^-24 of its range. Working out how far through its range a number is, on either scale, is only tested.
+- `spacing` is the distance between the closest two runs, and is none just when there's one run.
+- `Plan.new` and `doubled` never give a closer pair than the same call would with `tries: 0`. Inside the search, no single try brings the closest pair closer either (search.stet). That swaps do any good is only tested.
+- Doubling never moves the closest pair further apart.
+- The last two are exact for distances. For the float that `spacing` returns, they're proved to within 10^-12.
+
+**What's accepted.** A range is *wide enough* if the edges that are computed for it all rise. That they do, when each slice has room for several floats, is only tested.
+- `Plan.new` succeeds just when the declarations are valid, there are from 1 to 2^48 - 1 runs, and every range is wide enough. Valid means 1 to 32,767 parameters with different names, finite bounds in order (and above zero, if logarithmic), and at least one category with none repeated.
+- `doubled` succeeds just when every range is wide enough for twice the runs.
+- `Plan.from_runs` succeeds just when the declarations are valid, there's at least one run, each has exactly those parameters, every range is wide enough, and the runs keep the first three rules above. So it accepts any plan's own runs, doubled or not, and gives the same runs back.
+
+**Every call ends, and no index or sum can fail.** That leaves out running out of memory, and these two, which are checked at run time:
+- `plan.run(index)` panics unless your index is from 0 to `run_count - 1`.
+- Making, doubling or rebuilding a plan would panic if rounding put a number's position outside its range (`nearest_step` in axis.stet). The tests try both ends of arbitrary ranges, and have never reached it.
 
 ## What's only tested
-- That the slices are equally wide, or of equal ratio.
-- Turning values into positions, turning the closest pair's distance into the score, and the correlation. The tests compare these with a plain model (model.tests).
+Besides the parts that are named above:
+- The correlation. The tests compare it and the spacing with a plain model (model.tests).
+- That a number can be anywhere in its slice, and that before any swap, parameters don't move in step and new runs don't sit beside old ones (randomness.tests).
 - That the search spreads the runs well. It doesn't promise the best possible plan.
-- That valid input is accepted, and that a call ends without a panic. Some indexes and sums are checked at run time.
-- That the same seed gives the same plan, and that saved runs read back from JSON exactly.
+- Which `Problem` a refusal gives, and the sentence that it prints.
+- That the same seed gives the same plan, though the compiler does check that no clock or other source of random numbers is used.
+- That saved runs read back from JSON exactly, and that their format stays the same.
