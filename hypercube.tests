@@ -105,6 +105,15 @@ fn cube(dimensions: Size) -> List<Parameter> {
   List.filled_by(dimensions, index => Parameter.numeric("x{index}", 0.0, 1.0))
 }
 
+// With these seeds, the next try offers a swap that leaves a pair less than 1e-7 too close.
+test "a swap that brings the closest pair only slightly closer isn't kept" {
+  alloy = Parameter.categorical("alloy", ["steel", "brass", "bronze"])
+  (parameters, seed, tries) = each((cube(2), 78_713, 37), (cube(1) + [alloy], 7292, 195))
+  before = model.spacing(parameters, plan_for(parameters, 40, seed, tries).runs())
+  after = model.spacing(parameters, plan_for(parameters, 40, seed, tries + 1).runs())
+  expect before is some(earlier) and after is some(later) and later >= earlier
+}
+
 // Unimproved plans of this size average a spacing of 0.21 and a correlation of 0.3.
 test "forty runs end up well spread" {
   plan = plan_for(cube(5), 40, seed: each(1..=3), tries: 3000)
