@@ -52,9 +52,9 @@ test "the correlation is the worst pair's" (first: Kind, others: [Kind?; 4], cou
   expect is_close(plan.correlation(), model.correlation(parameters, plan.runs()))
 }
 
-// A position is rounded by up to 3e-8 of its range.
+// This only allows for the model's floats being rounded differently.
 fn is_close(score: F64?, expected: F64?) -> Bool {
-  if score is some(a) and expected is some(b) { (a - b).abs() < 2e-7 } else { score == expected }
+  if score is some(a) and expected is some(b) { (a - b).abs() < 1e-12 } else { score == expected }
 }
 
 test "a plan that can't be made is refused" {
