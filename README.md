@@ -53,11 +53,11 @@ The claims are in hypercube.stet and proved.stet. `stet add` checks those that r
 - A parameter's category counts differ by at most one.
 - A doubled plan has twice the runs, and the earlier ones keep their places and their values.
 
-**The closest pair.** These measure the runs that you get back, with each number rounded to 2^-24 of its range. Working out how far through its range a number is, on either scale, is only tested.
+**The closest pair.** These measure the runs that you get back, in ordinary 64-bit floats, so another formula for a distance can differ in its last digits. Working out how far through its range a number is, on either scale, is only tested.
 - `spacing` is the distance between the closest two runs, and is none just when there's one run.
 - `Plan.new` and `doubled` never give a closer pair than the same call would with `tries: 0`. Inside the search, no single try brings the closest pair closer either (search.stet). That swaps do any good is only tested.
 - Doubling never moves the closest pair further apart.
-- The last two are exact for distances. For the float that `spacing` returns, they're proved to within 10^-12.
+- The last two also hold of the number that `spacing` returns.
 
 **What's accepted.** A range is *wide enough* if the edges that are computed for it all rise. That they do, when each slice has room for several floats, is only tested.
 - `Plan.new` succeeds just when the declarations are valid, there are from 1 to 2^48 - 1 runs, and every range is wide enough. Valid means 1 to 32,767 parameters with different names, finite bounds in order (and above zero, if logarithmic), and at least one category with none repeated.
@@ -66,7 +66,7 @@ The claims are in hypercube.stet and proved.stet. `stet add` checks those that r
 
 **Every call ends, and no index or sum can fail.** That leaves out running out of memory, and these two, which are checked at run time:
 - `plan.run(index)` panics unless your index is from 0 to `run_count - 1`.
-- Making, doubling or rebuilding a plan would panic if rounding put a number's position outside its range (`nearest_step` in axis.stet). The tests try both ends of arbitrary ranges, and have never reached it.
+- Making, doubling or rebuilding a plan would panic if working out how far through its range a number is gave infinity or NaN (`position_in` in axis.stet). The tests try both ends of arbitrary ranges, and have never reached it.
 
 ## What's only tested
 Besides the parts that are named above:

@@ -8,12 +8,10 @@ import ./range { Range }
 import ./slices { Slices, can_cut, fill }
 import ./value { Value }
 
-// Distances are whole numbers of steps, so that comparing them is exact. A range has this many.
-pub const steps_in_range = 1 << 24
+// Where a value is, on a scale on which a whole range is 1.
+pub type Position = F64 where it.is_finite()
 
-pub type Position = Int where 0 <= it < 1 << 62
-
-// The limit keeps the last category's position in range.
+// The limit keeps each category's position exact.
 pub type Categories = List<Text> where 0 < it.size < 1 << 32
 
 // What a parameter's values have to cover.
@@ -75,26 +73,23 @@ pub fn Axis.accepts(self, values: [Value]) -> Bool {
   }
 }
 
-// Returns the nearest step to a number. Categories are placed a whole range apart.
+// Returns how far through its range a number is. Categories are placed more than a range apart.
 pub fn Axis.position_of(self, value: Value) -> Position {
   proved require @has(value)
-  claim result == @place_of(value)
+  claim identical(result, @place_of(value))
 
   match self {
-    :slices(slices) => nearest_step(slices.range, value.as_number())
+    :slices(slices) => position_in(slices.range, value.as_number())
     :categories(names) => {
       index = names.find_where(name => value.is_category(name)) else never
-      index * steps_in_range
+      F64(2 * index)
     }
   }
 }
 
 // This is the package's only panic. The prover can't follow a logarithm, so it's left to the tests.
-pub fn nearest_step(range: Range, number: F64) -> Int {
-  claim 0 <= result <= steps_in_range and result == step_of(range, number)
-
-  steps = (range.fraction_of(number) * F64(steps_in_range)).round()
-  steps.to_int(0, steps_in_range) else panic("a number is inside its range")
+pub fn position_in(range: Range, number: F64) -> Position {
+  Position.of(range.fraction_of(number)) else panic("a number in a range has a position")
 }
 
 // The claims are written in terms of these definitions, which are never compiled.
@@ -114,18 +109,11 @@ pub spec fn Axis.has(self, value: Value) -> Bool {
   }
 }
 
-pub spec fn Axis.place_of(self, value: Value) -> Int {
+pub spec fn Axis.place_of(self, value: Value) -> F64 {
   match self {
-    :slices(slices) => if value is :number(number) { step_of(slices.range, number) } else { 0 }
-    :categories(names) =>
-      (names.find_where(name => value is :category(chosen) and chosen == name) else 0) * (1 << 24)
+    :slices(slices) => if value is :number(number) { slices.range.fraction_of(number) } else { 0.0 }
+    :categories(names) => F64(2 * categories.index_of(names, value))
   }
-}
-
-pub spec fn step_of(range: Range, number: F64) -> Int {
-  claim 0 <= result <= 1 << 24
-
-  (range.fraction_of(number) * 16_777_216.0).round().to_int(0, 16_777_216) else 0
 }
 
 pub spec fn Axis.has_room_for(self, run_count: Int) -> Bool {

@@ -58,6 +58,10 @@ pub spec fn is_listed(names: [Text], value: Value) -> Bool {
   value is :category(name) and names.has(name)
 }
 
+pub spec fn index_of(names: [Text], value: Value) -> Int {
+  names.find_where(name => value is :category(chosen) and chosen == name) else 0
+}
+
 pub spec fn uses_of(name: Text, values: [Value]) -> Int {
   values.count(value => value is :category(chosen) and chosen == name)
 }

@@ -16,7 +16,7 @@ pub type Column {
   claim @axis.suits(@parameter, @values.size)
   claim @axis.is_covered_by(@values)
   claim @positions.size == @values.size
-  claim every run, value in @values { @positions[run] == @axis.place_of(value) }
+  claim every run, value in @values { identical(@positions[run], @axis.place_of(value)) }
 
 pub fn Column.draw(parameter: Parameter, run_count: Size, edit rng: Rng) -> Column fails Problem {
   require run_count >= 1
@@ -61,7 +61,7 @@ pub fn Column.doubled(self, edit rng: Rng) -> Column fails Problem {
 pub fn Column.swap(edit self, a: Size, b: Size) {
   require a < @values.size, b < @values.size
   claim identical(@parameter, old @parameter) and identical(@values, (old @values).swapped(a, b))
-  claim @positions == (old @positions).swapped(a, b)
+  claim identical(@positions, (old @positions).swapped(a, b))
 
   @values.swap(a, b)
   @positions.swap(a, b)

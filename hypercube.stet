@@ -6,7 +6,7 @@ must terminate
 must only panic explicitly
 
 import random { Rng }
-import ./axis { are_sound, is_wide_enough, nearest_step }
+import ./axis { are_sound, is_wide_enough, position_in }
 import ./column { Column }
 import ./correlation
 import ./parameter { are_valid, check_parameters, max_parameters }
@@ -45,7 +45,7 @@ pub fn Plan.new(
   edit rng: Rng,
   tries: Size = default_tries,
 ) -> Plan fails Problem uses nothing {
-  claim never panics except [nearest_step]
+  claim never panics except [position_in]
   claim succeeds
     == (are_valid(parameters)
       and 1 <= run_count < 1 << 48
@@ -84,7 +84,7 @@ fn Plan.improved(take self, fixed: Size, tries: Size, edit rng: Rng) -> Plan {
 // Rebuilds a plan from its parameters and saved runs, so that it can be scored or doubled later. It
 // fails unless the runs cover every parameter as a new plan's would.
 pub fn Plan.from_runs(parameters: [Parameter], runs: [Run]) -> Plan fails Problem {
-  claim never panics except [nearest_step]
+  claim never panics except [position_in]
   claim succeeds == (are_valid(parameters) and form_a_plan(parameters, runs))
   claim if succeeds { result.run_count == runs.size and result.is_for(parameters) }
   claim if succeeds {
@@ -117,7 +117,7 @@ pub fn Plan.from_runs(parameters: [Parameter], runs: [Run]) -> Plan fails Proble
 // swap values only with each other, to get away from all the runs, old and new.
 pub fn Plan.doubled(self, edit rng: Rng, tries: Size = default_tries) -> Plan fails Problem
     uses nothing {
-  claim never panics except [nearest_step]
+  claim never panics except [position_in]
   claim succeeds == @columns.all(column => is_wide_enough(column.parameter, 2 * @run_count))
   claim if succeeds {
     result.run_count == 2 * @run_count and result.starts_with(self)
@@ -171,12 +171,10 @@ pub fn Plan.spacing(self) -> F64? {
   claim never panics
   claim (result is none) == (@run_count < 2)
   claim if result is some(score) {
-    any least: Int {
-      @closest_pair_is(least) and identical(score, F64(least).sqrt() / 16_777_216.0)
-    }
+    any least: F64 { @closest_pair_is(least) and score == least.sqrt() }
   }
 
-  spacing.smallest(@columns, @run_count).map(squared => spacing.in_ranges(squared))
+  spacing.smallest(@columns, @run_count).map(squared => squared.sqrt())
 }
 
 // Returns the largest absolute Pearson correlation between two numeric or logarithmic parameters,
@@ -230,13 +228,13 @@ pub spec fn Plan.has_run(self, index: Int, run: Run) -> Bool {
   }
 }
 
-// No two runs are closer than this squared distance, in steps.
-pub spec fn Plan.is_spaced_by(self, least: Int) -> Bool {
+// No two runs are closer than this squared distance.
+pub spec fn Plan.is_spaced_by(self, least: F64) -> Bool {
   spacing.are_apart(@columns, @run_count, least)
 }
 
-pub spec fn Plan.closest_pair_is(self, least: Int) -> Bool {
-  @is_spaced_by(least) and not @is_spaced_by(least + 1)
+pub spec fn Plan.closest_pair_is(self, least: F64) -> Bool {
+  spacing.is_smallest(@columns, @run_count, least)
 }
 
 pub spec fn Plan.is_for(self, parameters: [Parameter]) -> Bool {
@@ -262,16 +260,22 @@ pub proof fn Plan.runs_form_a_plan(self, parameters: [Parameter]) {
 }
 
 // The positions that a plan keeps give the distances between the runs that it returns.
-pub proof fn Plan.measures_its_runs(self, parameters: [Parameter], least: Int) {
+pub proof fn Plan.measures_its_runs(self, parameters: [Parameter]) {
   require @is_for(parameters)
-  claim @is_spaced_by(least) == spacing.runs_are_apart(parameters, @runs(), least)
 
   spec runs = @runs()
-  prove every a in 0..@run_count {
+  claim every a in 0..@run_count {
     every b in 0..a {
       spacing.distance(@columns, a, b) == spacing.distance_between(parameters, runs[a], runs[b])
     }
   } by {
     spacing.distance_is_between_runs(@columns, parameters, runs, a, b)
   }
+}
+
+pub proof fn Plan.is_spaced_as_its_runs(self, parameters: [Parameter], least: F64) {
+  require @is_for(parameters)
+  claim @is_spaced_by(least) == spacing.runs_are_apart(parameters, @runs(), least)
+
+  @measures_its_runs(parameters)
 }

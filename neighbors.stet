@@ -6,14 +6,14 @@ import ./swap { Pair }
 
 // `bounds[run]` is never more than the distance from that run to its nearest neighbor. It's left
 // too low when a neighbor moves away, and is only made exact once it's the lowest of all.
-pub type Neighbors { pub readonly run_count: Size, fixed: Size, bounds: List<Int> }
+pub type Neighbors { pub readonly run_count: Size, fixed: Size, bounds: List<F64> }
   where bounds.size == run_count and fixed < run_count and run_count >= 2
 
 // The first `fixed` runs never move.
 pub fn Neighbors.new(run_count: Size, fixed: Size) -> Neighbors {
   require fixed < run_count, run_count >= 2
 
-  Neighbors { run_count, fixed, bounds: List.filled(run_count, 0) }
+  Neighbors { run_count, fixed, bounds: List.filled(run_count, 0.0) }
 }
 
 // Call this for each run whose values have changed.
@@ -43,7 +43,7 @@ pub fn Neighbors.closest_pair(edit self, columns: [Column]) -> Pair {
     lowest = @bounds[@fixed..].find_min_by(bound => bound) else never
     run = @fixed + lowest
     var distances = distances_from(columns, @run_count, run)
-    distances[run] = Int.max_value()
+    distances[run] = F64.infinity()
     nearest = distances.find_min_by(apart => apart) else never
     if distances[nearest] == @bounds[run] { return Pair { a: run, b: nearest } }
     @bounds[run] = distances[nearest]
@@ -54,7 +54,7 @@ pub fn Neighbors.closest_pair(edit self, columns: [Column]) -> Pair {
 }
 
 // This is the distance from a run to its nearest neighbor.
-spec fn is_nearest(columns: [Column], run_count: Int, run: Int, apart: Int) -> Bool {
+spec fn is_nearest(columns: [Column], run_count: Int, run: Int, apart: F64) -> Bool {
   (every other in 0..run_count { other == run or distance(columns, run, other) >= apart })
     and any other in 0..run_count { other != run and distance(columns, run, other) == apart }
 }

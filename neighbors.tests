@@ -11,7 +11,7 @@ test "it finds the same distance as comparing every pair, after any swaps" (seed
   ]
 
   for _ in 0..20 {
-    var distances = List<Int>()
+    var distances = List<F64>()
     for run in fixed..10 { distances.extend(distances_from(columns, 10, run)[..run]) }
     closest = neighbors.closest_pair(columns)
     expect distances_from(columns, 10, closest.a)[closest.b] == distances.min()

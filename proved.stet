@@ -107,19 +107,15 @@ pub proof fn spacing_is_the_closest_pair(plan: Plan, parameters: [Parameter]) {
   require plan.is_for(parameters)
   claim (plan.spacing() is none) == (plan.run_count == 1)
   claim if plan.spacing() is some(score) {
-    any least: Int {
-      runs_are_apart(parameters, plan.runs(), least)
-        and not runs_are_apart(parameters, plan.runs(), least + 1)
-        and identical(score, F64(least).sqrt() / 16_777_216.0)
+    any least: F64 {
+      closest_runs_are(parameters, plan.runs(), least) and score == least.sqrt()
     }
   }
 
-  prove every least: Int {
-    plan.closest_pair_is(least)
-      == (runs_are_apart(parameters, plan.runs(), least)
-        and not runs_are_apart(parameters, plan.runs(), least + 1))
+  prove every least: F64 {
+    if plan.closest_pair_is(least) { closest_runs_are(parameters, plan.runs(), least) }
   } by {
-    plan.measures_its_runs(parameters, least)
+    plan.measures_its_runs(parameters)
   }
 }
 
@@ -172,46 +168,54 @@ pub fn doubling_never_spreads(
       distance_between(parameters, plan.runs()[a], plan.runs()[b])
         == distance_between(parameters, bigger.runs()[a], bigger.runs()[b])
     }
+  } by {
+    spacing.alike_runs_are_as_far_apart(
+      parameters,
+      plan.runs()[a],
+      plan.runs()[b],
+      bigger.runs()[a],
+      bigger.runs()[b],
+    )
   }
 
   bigger
 }
 
-// So the last three laws hold of `spacing` too. The prover can't tell that a square root keeps two
-// floats in order, so this allows for its rounding.
+// So the last three laws hold of `spacing` too.
 pub proof fn scores_follow_runs(plan: Plan, other: Plan, parameters: [Parameter]) {
   require plan.is_for(parameters) and other.is_for(parameters)
   require is_no_closer(parameters, plan.runs(), other.runs())
   claim if plan.spacing() is some(score) and other.spacing() is some(other_score) {
-    score >= other_score - 1e-12
+    score >= other_score
   }
 
-  prove every least: Int {
-    every other_least: Int {
+  prove every least: F64 {
+    every other_least: F64 {
       if plan.closest_pair_is(least) and other.closest_pair_is(other_least) {
-        0 <= other_least <= least
-          and F64(least).sqrt() / 16_777_216.0 >= F64(other_least).sqrt() / 16_777_216.0 - 1e-12
+        0.0 <= other_least <= least and least.sqrt() >= other_least.sqrt()
       }
     }
   } by {
-    plan.measures_its_runs(parameters, other_least)
+    plan.is_spaced_as_its_runs(parameters, other_least)
+    other.is_spaced_as_its_runs(parameters, other_least)
   }
 }
 
 proof fn runs_follow_plans(plan: Plan, other: Plan, parameters: [Parameter]) {
   require plan.is_for(parameters) and other.is_for(parameters)
-  require every least: Int {
+  require every least: F64 {
     if other.is_spaced_by(least) { plan.is_spaced_by(least) }
   }
 
   claim is_no_closer(parameters, plan.runs(), other.runs())
 
-  prove every least: Int {
+  prove every least: F64 {
     if runs_are_apart(parameters, other.runs(), least) {
       runs_are_apart(parameters, plan.runs(), least)
     }
   } by {
-    plan.measures_its_runs(parameters, least)
+    plan.is_spaced_as_its_runs(parameters, least)
+    other.is_spaced_as_its_runs(parameters, least)
   }
 }
 
@@ -224,8 +228,15 @@ proof fn counts_agree(runs: [Run], values: [Value], name: Text, low: F64, high: 
 
 // The closest two of these runs are at least as far apart as the closest two of the others.
 spec fn is_no_closer(parameters: [Parameter], runs: [Run], others: [Run]) -> Bool {
-  every least: Int {
+  every least: F64 {
     if runs_are_apart(parameters, others, least) { runs_are_apart(parameters, runs, least) }
+  }
+}
+
+// This is the squared distance between the closest two of the runs.
+spec fn closest_runs_are(parameters: [Parameter], runs: [Run], least: F64) -> Bool {
+  runs_are_apart(parameters, runs, least) and any a in 0..runs.size {
+    any b in 0..a { distance_between(parameters, runs[a], runs[b]) == least }
   }
 }
 

@@ -13,6 +13,9 @@ import ./swap { Pair, improves_on, is_no_closer, try_swap }
 // How often a try starts from the closest pair. More helps a large plan, and less a small one.
 const closest_pair_share = 0.25
 
+// A swap has to lower two runs' crowding by this share, so that rounding doesn't pass for a gain.
+const least_gain = 1e-12
+
 // Each try picks two runs, and swaps them in the column where that helps most, if it helps in any.
 // The first `fixed` runs are never moved, but the others are kept away from them.
 pub fn improve(edit columns: [Column], run_count: Size, fixed: Size, tries: Size, edit rng: Rng) {
@@ -84,23 +87,21 @@ fn best_column(columns: [Column], run_count: Size, runs: Pair) -> Size? {
     for other, position in column.positions {
       if other == runs.a or other == runs.b { continue }
 
-      // Each sum below trades one column's share of a distance for another, so it can't overflow.
-      proof spacing.distance_has_room(columns, at, runs.a, other)
-      proof spacing.distance_has_room(columns, at, runs.b, other)
-      shift = gap(b, position) - gap(a, position)
-      total += crowding(from_a[other] + shift) + crowding(from_b[other] - shift)
+      // The old gap comes off first, so that a small new one isn't lost in rounding.
+      (gap_a, gap_b) = (gap(a, position), gap(b, position))
+      total += crowding(from_a[other] - gap_a + gap_b) + crowding(from_b[other] - gap_b + gap_a)
       if total >= lowest { break }
     }
 
-    if total < lowest { (lowest, best) = (total, at) }
+    if total < lowest * (1.0 - least_gain) { (lowest, best) = (total, at) }
   }
 
   best
 }
 
-// What a pair adds to the crowding. The 1 keeps that finite for two runs that are the same.
-fn crowding(squared_distance: Int) -> F64 {
-  squared = F64(squared_distance) + 1.0
+// What a pair adds to the crowding. The 2^-48 keeps that finite for two runs that are the same.
+fn crowding(squared_distance: F64) -> F64 {
+  squared = squared_distance + 1.0 / F64(1 << 48)
   fourth = squared * squared
   1.0 / (fourth * fourth)
 }

@@ -18,7 +18,7 @@ fn total_crowding(columns: [Column], runs: Pair, at: Size?) -> F64 {
   var swapped = copy columns, total = 0.0
   if at is some(index) { swapped[index].swap(runs.a, runs.b) }
   for run in 0..6 {
-    for squared in distances_from(swapped, 6, run)[..run] { total += F64(squared).powi(-4) }
+    for squared in distances_from(swapped, 6, run)[..run] { total += squared.powi(-4) }
   }
 
   total
@@ -49,4 +49,4 @@ test "the smallest plans that a swap can help are searched too" {
 }
 
 // If it were infinite, no swap would seem to help until every such pair was parted at once.
-expect crowding(0).is_finite()
+expect crowding(0.0).is_finite()

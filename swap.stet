@@ -35,8 +35,8 @@ pub fn try_swap(
 }
 
 // Whether every other run is at least this far from a run.
-fn is_clear(columns: [Column], run_count: Size, run: Size, least: Int) -> Bool {
-  proved require run < run_count and have_size(columns, run_count)
+fn is_clear(columns: [Column], run_count: Size, run: Size, least: F64) -> Bool {
+  proved require run < run_count and have_size(columns, run_count) and least >= 0.0
   claim result == has_room(columns, run_count, run, least)
 
   for other, apart in distances_from(columns, run_count, run) {
@@ -55,7 +55,7 @@ pub spec fn improves_on(columns: [Column], before: [Column], run_count: Int, fix
 }
 
 pub spec fn is_no_closer(columns: [Column], before: [Column], run_count: Int) -> Bool {
-  every least: Int {
+  every least: F64 {
     if are_apart(before, run_count, least) { are_apart(columns, run_count, least) }
   }
 }
@@ -80,16 +80,26 @@ proof fn clear_moves_are_safe(
   spacing.distance_is_symmetric(before, closest.a, closest.b)
   prove every a in 0..run_count {
     every b in 0..a {
-      distance(columns, a, b) >= min(distance(before, a, b), distance(before, closest.a, closest.b))
+      distance(columns, a, b) == distance(before, a, b)
+        or distance(columns, a, b) >= distance(before, closest.a, closest.b)
     }
+  } by {
+    spacing.distance_is_symmetric(columns, a, b)
+    spacing.unmoved_runs_stay_apart(columns, before, a, b)
   }
 }
 
 proof fn no_move_is_safe(columns: [Column], before: [Column], run_count: Int) {
   require every run in 0..run_count { is_unmoved(columns, before, run) }
   claim is_no_closer(columns, before, run_count)
+
+  prove every a in 0..run_count {
+    every b in 0..a { distance(columns, a, b) == distance(before, a, b) }
+  } by {
+    spacing.unmoved_runs_stay_apart(columns, before, a, b)
+  }
 }
 
-spec fn has_room(columns: [Column], run_count: Int, run: Int, least: Int) -> Bool {
+spec fn has_room(columns: [Column], run_count: Int, run: Int, least: F64) -> Bool {
   every other in 0..run_count { other == run or distance(columns, run, other) >= least }
 }

@@ -17,7 +17,7 @@ fn six_runs(seed: Int) -> List<Column> {
   ]
 }
 
-fn smallest(columns: [Column]) -> Int { spacing.smallest(columns, 6) else panic("there are pairs") }
+fn smallest(columns: [Column]) -> F64 { spacing.smallest(columns, 6) else panic("there are pairs") }
 
 fn closest_pair(columns: [Column]) -> Pair {
   for a in 0..6 {
