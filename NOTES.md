@@ -23,6 +23,6 @@
 - When the runs don't divide evenly among the categories, the random numbers decide which get the spare ones. With more categories than runs, some go unused.
 - Names have to differ, and so do a parameter's categories. Both are compared exactly.
 - A range that has too few floats to tell its slices apart is refused, when the plan is made or when it's doubled.
-- A plan has from 1 to 32,767 parameters, so that its distances fit in 64 bits. It has at least one run. Asking for 2^48 runs or more, which no list can hold, is refused. Below that, only memory and time limit how many.
+- A plan has at least one parameter and one run. Asking for 2^48 runs or more, which no list can hold, is refused. Below that, only memory and time limit how many.
 - Doubling adds runs among the old ones, so it usually lowers the spacing score, and never raises it.
 - Saved runs have to have exactly the declared parameters, in any order.

@@ -60,7 +60,7 @@ The claims are in hypercube.stet and proved.stet. `stet add` checks those that r
 - The last two also hold of the number that `spacing` returns.
 
 **What's accepted.** A range is *wide enough* if the edges that are computed for it all rise. That they do, when each slice has room for several floats, is only tested.
-- `Plan.new` succeeds just when the declarations are valid, there are from 1 to 2^48 - 1 runs, and every range is wide enough. Valid means 1 to 32,767 parameters with different names, finite bounds in order (and above zero, if logarithmic), and at least one category with none repeated.
+- `Plan.new` succeeds just when the declarations are valid, there are from 1 to 2^48 - 1 runs, and every range is wide enough. Valid means one or more parameters with different names, finite bounds in order (and above zero, if logarithmic), and at least one category with none repeated.
 - `doubled` succeeds just when every range is wide enough for twice the runs.
 - `Plan.from_runs` succeeds just when the declarations are valid, there's at least one run, each has exactly those parameters, every range is wide enough, and the runs keep the first three rules above. So it accepts any plan's own runs, doubled or not, and gives the same runs back.
 

@@ -9,7 +9,7 @@ import random { Rng }
 import ./axis { are_sound, is_wide_enough, position_in }
 import ./column { Column }
 import ./correlation
-import ./parameter { are_valid, check_parameters, max_parameters }
+import ./parameter { are_valid, check_parameters }
 import ./problem
 import ./run { values_named }
 import ./search
@@ -33,8 +33,8 @@ const max_runs = (1 << 48) - 1
 // A plan never changes once it's made.
 pub type Plan { pub readonly run_count: Size, columns: List<Column> }
   claim @run_count >= 1 and every column in @columns { column.values.size == @run_count }
-  claim 1 <= @columns.size <= max_parameters
-    and @columns.all_distinct(column => column.parameter.name)
+  claim 1 <= @columns.size < 1 << 32  // That's all that a run's Map has room for.
+  claim @columns.all_distinct(column => column.parameter.name)
 
 // Makes a plan in which each slice of each numeric range holds one run, and each parameter's
 // categories are used as evenly as they can be. It then swaps values between runs to push close

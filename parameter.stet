@@ -2,9 +2,6 @@
 
 import ./problem { Problem }
 
-// A squared distance adds up to 2^48 for each parameter, and has to fit in an Int.
-pub const max_parameters = 32_767
-
 pub type Domain = numeric(F64, F64) | logarithmic(F64, F64) | categorical(List<Text>)
 
 pub data Parameter { name: Text, domain: Domain }
@@ -28,11 +25,10 @@ pub fn Parameter.categorical(name: Str, take categories: List<Text>) -> Paramete
 pub fn check_parameters(parameters: [Parameter]) fails Problem {
   claim succeeds == are_valid(parameters)
   claim if succeeds {
-    parameters.all(parameter => parameter.has_usable_categories())
+    parameters.size < 1 << 32 and parameters.all(parameter => parameter.has_usable_categories())
   }
 
   if parameters.is_empty() { fail :no_parameters }
-  if parameters.size > max_parameters { fail :too_many_parameters(max_parameters) }
   if first_repeat(parameters.map(parameter => parameter.name)) is some(name) {
     fail :repeated_name(name)
   }
@@ -79,7 +75,7 @@ fn first_repeat(names: [Text]) -> Text? {
 // The claims are written in terms of these definitions, which are never compiled.
 
 pub spec fn are_valid(parameters: [Parameter]) -> Bool {
-  1 <= parameters.size <= 32_767
+  parameters.size >= 1
     and parameters.all_distinct(parameter => parameter.name)
     and parameters.all(parameter => parameter.is_valid())
 }

@@ -8,10 +8,9 @@ test "each kind of parameter is accepted" {
 
 expect check_parameters([]) fails :no_parameters
 
-test "there's a limit to the number of parameters" {
+test "there's no limit to the number of parameters" {
   parameters = List.filled_by(32_768, index => Parameter.numeric("x{index}", 0.0, 1.0))
-  check_parameters(parameters[1..])
-  expect check_parameters(parameters) fails :too_many_parameters(32_767)
+  check_parameters(parameters)
 }
 
 test "two parameters can't share a name" {

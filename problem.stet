@@ -2,7 +2,6 @@
 
 pub type Problem =
   | no_parameters
-  | too_many_parameters(Int)
   | repeated_name(Text)
   | bad_bounds(Text)
   | not_positive(Text)
@@ -20,7 +19,6 @@ pub Problem is Shown {
   fn text(self) -> Text {
     match self {
       :no_parameters => "a plan needs at least one parameter"
-      :too_many_parameters(limit) => "a plan can have at most {limit} parameters"
       :repeated_name(name) => "two parameters are named {name}"
       :bad_bounds(name) => "{name} needs finite bounds, with the lower one first"
       :not_positive(name) => "{name} is logarithmic, so its bounds have to be above zero"

@@ -2,7 +2,6 @@ fn printed(problem: Problem) -> Text { "{problem}" }
 
 test printed {
   :no_parameters                     => "a plan needs at least one parameter"
-  :too_many_parameters(9)            => "a plan can have at most 9 parameters"
   :repeated_name("rate")             => "two parameters are named rate"
   :bad_bounds("rate")                => "rate needs finite bounds, with the lower one first"
   :not_positive("rate")              => "rate is logarithmic, so its bounds have to be above zero"

@@ -3,7 +3,7 @@
 import ./axis { Position, range_of }
 import ./categories { index_of }
 import ./column { Column }
-import ./parameter { Parameter, max_parameters }
+import ./parameter { Parameter }
 import ./run { Run }
 import ./value { Value }
 
@@ -73,9 +73,9 @@ pub fn smallest(columns: [Column], run_count: Size) -> F64? {
 
 // The claims are written in terms of these definitions, which are never compiled.
 
-// Each column has this many runs, and there are few enough columns for a distance to fit in an Int.
+// Each column has this many runs.
 pub spec fn have_size(columns: [Column], run_count: Int) -> Bool {
-  columns.size <= max_parameters and every column in columns {
+  every column in columns {
     column.values.size == run_count and column.positions.size == run_count
   }
 }

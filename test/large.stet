@@ -36,6 +36,6 @@ fn main() {
     panic("so many random runs have a correlation of {correlation}")
   }
 
-  // The most parameters that a plan can have, which give the largest distances.
-  _ = make_and_double(4, 32_767, tries: 10).spacing()
+  // So many parameters give very large distances.
+  _ = make_and_double(4, 40_000, tries: 10).spacing()
 }
