@@ -26,6 +26,16 @@ test "the random numbers decide the plan" {
   expect plan_for(furnace(), 8, seed: 5).runs() != plan_for(furnace(), 8, seed: 6).runs()
 }
 
+test "the random numbers decide what doubling adds" {
+  plan = plan_for(furnace(), 8)
+  runs = [5, 5, 6].map(seed => {
+    var rng = random.new(seed)
+    plan.doubled(edit rng, tries: 0).runs()
+  })
+
+  expect runs[0] == runs[1] and runs[0] != runs[2]
+}
+
 test "a run has its values in the declared order, and refuses a wrong name or kind" {
   run = plan_for(furnace(), 3).run(0)
   expect run.values.keys() == ["temperature", "cooling rate", "alloy"]
@@ -238,6 +248,7 @@ test "any bounds are refused or give a sound plan" (
   for slice, number in numbers { expect edges[slice] <= number < edges[slice + 1] }
   expect plan.spacing() is some(spacing) and 0.0 <= spacing <= 2.0.sqrt()
   expect count == 1 or (plan.correlation() is some(correlation) and 0.0 <= correlation <= 1.0)
+  expect json.decode<List<Run>>(json.encode(plan.runs())) == plan.runs()
 }
 
 test "the widest ranges aren't refused" {

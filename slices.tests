@@ -19,6 +19,33 @@ test "logarithmic slices each span the same ratio" {
   }
 }
 
+// The claims take the edges as they're computed, and would hold of uneven ones too.
+test "the slices of any range are equal on its scale" (a: F64, b: F64, extra: u8) {
+  largest = F64.max_value()
+  (low, high) = each((min(a, b), max(a, b)), (a, largest), (-largest, largest), (1e-300, 1e300))
+  count = Int(extra) + 1
+  if not (low.is_finite() and high.is_finite()) { return }
+
+  // Everything is halved, so that the widest ranges don't overflow.
+  if cut(low, high, count)?.edges is some(edges) {
+    width = (high / 2.0 - low / 2.0) / F64(count)
+    rounding = 4.0 * F64.epsilon() * max(max(-low, high), F64.smallest_normal())
+    for slice in 0..count {
+      expect (edges[slice + 1] / 2.0 - edges[slice] / 2.0 - width).abs() <= rounding
+    }
+  }
+
+  // Below the smallest normal float, an edge has fewer digits.
+  if low > 0.0
+      and Slices.cut(Range { scale: :logarithmic, low, high }, count)?.edges is some(edges) {
+    width = (high.ln() - low.ln()) / F64(count)
+    rounding = 1e-12 * max(1.0, F64.smallest_normal() / low)
+    for slice in 0..count {
+      expect (edges[slice + 1].ln() - edges[slice].ln() - width).abs() <= rounding
+    }
+  }
+}
+
 test "one number is drawn from each slice" (seed: Int, extra: u8) {
   var rng = random.new(seed)
   count = Int(extra) + 1
