@@ -42,7 +42,7 @@ fn main() {
 
 A call that's refused fails with a `Problem`, which prints as a sentence. demo/main.stet makes a plan, saves it and doubles it. To try it, run `stet run demo/main.stet`.
 
-Forty runs of five parameters take about 30 ms, a thousand runs of ten about 2 s, and ten thousand about 20 s. Most of that is the tries.
+Forty runs of five parameters take about 20 ms, a thousand runs of ten about 1 s, and ten thousand about 15 s. Most of that is the tries. `spacing` compares every pair of runs, `correlation` compares every pair of parameters, and a categorical parameter costs runs × categories, so each takes seconds once those are in the tens of thousands.
 
 ## What's proved
 The claims are in hypercube.stet and proved.stet. `stet add` checks those that rule out panics, which takes about half a minute.
@@ -64,7 +64,8 @@ The claims are in hypercube.stet and proved.stet. `stet add` checks those that r
 - `doubled` succeeds just when every range is wide enough for twice the runs.
 - `Plan.from_runs` succeeds just when the declarations are valid, there's at least one run, each has exactly those parameters, every range is wide enough, and the runs keep the first three rules above. So it accepts any plan's own runs, doubled or not, and gives the same runs back.
 
-**Every call ends, and no index or sum can fail.** That leaves out running out of memory, and these two, which are checked at run time:
+**Every call ends, and no index or sum can fail.** That leaves out running out of memory, and these, which are checked at run time:
+- Passing a negative `tries` panics in your own code, since it isn't a `Size`.
 - `plan.run(index)` panics unless your index is from 0 to `run_count - 1`.
 - Making, doubling or rebuilding a plan would panic if working out how far through its range a number is gave infinity or NaN (`position_in` in axis.stet). The tests try both ends of arbitrary ranges, and have never reached it.
 
@@ -72,7 +73,7 @@ The claims are in hypercube.stet and proved.stet. `stet add` checks those that r
 Besides the parts that are named above:
 - The correlation. The tests compare it and the spacing with a plain model (model.tests).
 - That a number can be anywhere in its slice, and that before any swap, parameters don't move in step and new runs don't sit beside old ones (randomness.tests).
-- That the search spreads the runs well. It doesn't promise the best possible plan.
+- That the search spreads the runs well. It doesn't promise the best possible plan, and it can raise the correlation.
 - Which `Problem` a refusal gives, and the sentence that it prints.
 - That the same seed gives the same plan, though the compiler does check that no clock or other source of random numbers is used.
 - That saved runs read back from JSON exactly, and that their format stays the same.

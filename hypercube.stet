@@ -24,7 +24,7 @@ pub type Run = run.Run
 pub type Value = value.Value
 
 // A try looks at the swaps between two runs, and takes time in proportion to runs × parameters.
-// This many are all that forty runs can use, and a plan of hundreds gains a little from more.
+// Forty runs gain almost nothing from more than this many, and a plan of hundreds gains a little.
 pub const default_tries = 20_000
 
 // A list has room for 2^48 items, and a range has one more edge than it has slices.

@@ -137,7 +137,7 @@ test "the new runs of a doubled plan are pushed away from the old ones too" {
   expect plan.spacing() is some(spacing) and spacing > 0.4
 }
 
-test "with only categories, no combination is repeated while another is unused" {
+test "eight runs of three switches use each combination once" {
   switches = ["a", "b", "c"].map(name => Parameter.categorical(name, ["on", "off"]))
   expect plan_for(switches, 8, seed: each(1..=5), tries: 500).spacing() == 1.0
 }
