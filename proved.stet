@@ -215,7 +215,6 @@ proof fn runs_follow_plans(plan: Plan, other: Plan, parameters: [Parameter]) {
     }
   } by {
     plan.is_spaced_as_its_runs(parameters, least)
-    other.is_spaced_as_its_runs(parameters, least)
   }
 }
 

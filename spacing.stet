@@ -27,17 +27,11 @@ pub fn distances_from(columns: [Column], run_count: Size, run: Size) -> List<F64
 
   var totals = List.filled(run_count, 0.0)
   for done, column in columns {
-    invariant totals.size == run_count
     invariant every other in 0..run_count {
       identical(totals[other], distance(columns[..done], run, other))
     }
 
     add_gaps(edit totals, column.positions, column.positions[run])
-    prove every other in 0..run_count {
-      identical(totals[other], distance(columns[..done + 1], run, other))
-    } by {
-      distance_grows_by_gap(columns, done, run, other)
-    }
   }
 
   totals
@@ -106,15 +100,6 @@ pub spec fn is_smallest(columns: [Column], run_count: Int, least: F64) -> Bool {
   are_apart(columns, run_count, least) and any a in 0..run_count {
     any b in 0..a { distance(columns, a, b) == least }
   }
-}
-
-proof fn distance_grows_by_gap(columns: [Column], at: Int, a: Int, b: Int) {
-  require 0 <= at < columns.size
-  require 0 <= a < columns[at].positions.size and 0 <= b < columns[at].positions.size
-  claim identical(
-    distance(columns[..at + 1], a, b),
-    distance(columns[..at], a, b) + squared_gap(columns[at].positions[a], columns[at].positions[b]),
-  )
 }
 
 // Each column adds at most 1, and the 2 allows for rounding.

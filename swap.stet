@@ -84,7 +84,6 @@ proof fn clear_moves_are_safe(
         or distance(columns, a, b) >= distance(before, closest.a, closest.b)
     }
   } by {
-    spacing.distance_is_symmetric(columns, a, b)
     spacing.unmoved_runs_stay_apart(columns, before, a, b)
   }
 }
@@ -95,8 +94,6 @@ proof fn no_move_is_safe(columns: [Column], before: [Column], run_count: Int) {
 
   prove every a in 0..run_count {
     every b in 0..a { distance(columns, a, b) == distance(before, a, b) }
-  } by {
-    spacing.unmoved_runs_stay_apart(columns, before, a, b)
   }
 }
 
