@@ -45,7 +45,7 @@ A call that's refused fails with a `Problem`, which prints as a sentence. demo/m
 Forty runs of five parameters take about 20 ms, a thousand runs of ten about 1 s, and ten thousand about 15 s. Most of that is the tries. `spacing` compares every pair of runs, `correlation` compares every pair of parameters, and a categorical parameter costs runs × categories, so each takes seconds once those are in the tens of thousands.
 
 ## What's proved
-The claims are in hypercube.stet and proved.stet. `stet add` checks those that rule out panics, which takes about half a minute.
+The claims are in hypercube.stet and proved.stet. `stet add` checks those that rule out panics, which takes about a minute.
 
 **Any plan that you're given,** whether it's new, doubled or rebuilt:
 - Every slice of every numeric or logarithmic parameter holds exactly one run. The slices are the ones that `slice_edges` returns, and they go from your low bound to your high one. That they're equally wide, or of equal ratio, is only tested.
