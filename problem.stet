@@ -14,6 +14,7 @@ pub type Problem =
   | mismatched_run(Int)
   | no_number(Text)
   | no_category(Text)
+  | not_whole(Text)
 
 pub Problem is Shown {
   fn text(self) -> Text {
@@ -31,6 +32,7 @@ pub Problem is Shown {
       :mismatched_run(index) => "run {index} doesn't have exactly the declared parameters"
       :no_number(name) => "the run has no number for {name}"
       :no_category(name) => "the run has no category for {name}"
+      :not_whole(name) => "the run's number for {name} has a fraction or over 15 digits"
     }
   }
 }

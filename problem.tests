@@ -14,4 +14,5 @@ test printed {
   :mismatched_run(2)                 => "run 2 doesn't have exactly the declared parameters"
   :no_number("alloy")                => "the run has no number for alloy"
   :no_category("rate")               => "the run has no category for rate"
+  :not_whole("rate")                 => "the run's number for rate has a fraction or over 15 digits"
 }

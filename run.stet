@@ -3,7 +3,7 @@
 import json { Json }
 import ./parameter { Parameter }
 import ./problem { Problem }
-import ./value { Value }
+import ./value { Value, max_whole }
 
 // The values are keyed by their parameters' names, in the order that those were declared.
 pub data Run { values: Map<Text, Value> }
@@ -19,6 +19,20 @@ pub fn Run.number(self, name: Str) -> F64 fails Problem {
   }
 
   if @values.get(name) is some(:number(number)) { number } else { fail :no_number(name) }
+}
+
+// Returns any parameter's number as an Int, unless it has a fraction or over 15 digits.
+pub fn Run.whole_number(self, name: Str) -> Int fails Problem {
+  claim if @values.get(name) is some(:number(x)) and x == x.floor() and x.abs() < 1e15 {
+    succeeds and F64(result) == x
+  } else {
+    fails
+  }
+
+  number = @number(name)
+  whole = number.to_int(-max_whole, max_whole) else fail :not_whole(name)
+  if F64(whole) != number { fail :not_whole(name) }
+  whole
 }
 
 // Returns the value of a categorical parameter.

@@ -1,5 +1,8 @@
 // What one parameter is set to in one run.
 
+// The largest number of 15 digits, which is as many as a float is sure to keep.
+pub const max_whole = 999_999_999_999_999
+
 pub type Value = number(F64) | category(Text)
 
 pub fn Value.is_category(self, name: Str) -> Bool { self is :category(chosen) and chosen == name }
