@@ -47,6 +47,16 @@ pub fn covers(parameters: [Parameter], runs: [Run]) -> Bool {
   })
 }
 
+// The coverage rule for a parameter with `count` values, given which of them each run has.
+pub fn is_spread(count: Int, picks: [Int]) -> Bool {
+  (q, r) = (picks.size / count, picks.size % count)
+  used = Set.of(picks).keys()
+  extras = used.filter(k => picks.count(pick => pick == k) == q + 1)
+  used.all(k => 0 <= k < count and (extras.has(k) or picks.count(pick => pick == k) == q))
+    and (q == 0 or used.size == count)
+    and extras.map(k => k * r / count).sorted() == List.filled_by(r, group => group)
+}
+
 fn distance(parameters: [Parameter], a: Run, b: Run) -> F64 {
   var total = 0.0
   for parameter in parameters {

@@ -139,7 +139,7 @@ pub fn Slices.draw_other_halves(self, earlier: [Value], edit rng: Rng) -> List<V
   values
 }
 
-fn other_half(half: Int) -> Int {
+pub fn other_half(half: Int) -> Int {
   if half % 2 == 0 { half + 1 } else { half - 1 }
 }
 
