@@ -1,8 +1,9 @@
-// Gives numeric and categorical parameters one interface.
+// Gives every kind of parameter one interface.
 
 import random { Rng }
 import ./categories
-import ./parameter { Parameter }
+import ./levels { Levels }
+import ./parameter { Parameter, levels_of }
 import ./problem { Problem }
 import ./range { Range }
 import ./slices { Slices, can_cut, fill }
@@ -15,11 +16,11 @@ pub type Position = F64 where it.is_finite()
 pub type Categories = List<Text> where 0 < it.size < 1 << 32
 
 // What a parameter's values have to cover.
-pub type Axis = slices(Slices) | categories(Categories)
+pub type Axis = slices(Slices) | categories(Categories) | levels(Levels)
 
 pub fn Axis.new(parameter: Parameter, run_count: Size) -> Axis fails Problem {
   require run_count >= 1
-  proved require parameter.has_usable_categories()
+  proved require parameter.is_usable()
   claim succeeds == is_wide_enough(parameter, run_count)
   claim if succeeds { result.suits(parameter, run_count) }
 
@@ -27,6 +28,7 @@ pub fn Axis.new(parameter: Parameter, run_count: Size) -> Axis fails Problem {
     :numeric(low, high) => Range { scale: :linear, low, high }
     :logarithmic(low, high) => Range { scale: :logarithmic, low, high }
     :categorical(names) => return :categories(names)
+    :listed(numbers) => return :levels(:listed(numbers))
   }
 
   :slices(Slices.cut(range, run_count) else fail :too_narrow(parameter.name, run_count))
@@ -40,6 +42,7 @@ pub fn Axis.draw(self, run_count: Size, edit rng: Rng) -> List<Value> {
   match self {
     :slices(slices) => slices.draw_all(edit rng)
     :categories(names) => categories.deal(names, [], run_count, edit rng)
+    :levels(levels) => levels.draw(run_count, edit rng)
   }
 }
 
@@ -60,16 +63,19 @@ pub fn Axis.doubled(self, earlier: [Value], edit rng: Rng) -> (Axis, List<Value>
       (:slices(halves), halves.draw_other_halves(earlier, edit rng))
     }
     :categories(names) => (self, categories.deal(names, earlier, earlier.size, edit rng))
+    :levels(levels) => (self, levels.draw_more(earlier, edit rng))
   }
 }
 
 // Whether values from outside follow the rule that drawn ones do.
 pub fn Axis.accepts(self, values: [Value]) -> Bool {
+  proved require @has_room_for(values.size)
   claim result == @is_covered_by(values)
 
   match self {
     :slices(slices) => slices.accepts(values)
     :categories(names) => categories.accepts(names, values)
+    :levels(levels) => levels.accepts(values)
   }
 }
 
@@ -84,6 +90,7 @@ pub fn Axis.position_of(self, value: Value) -> Position {
       index = names.find_where(name => value.is_category(name)) else never
       F64(2 * index)
     }
+    :levels(levels) => levels.position_of(value)
   }
 }
 
@@ -94,11 +101,13 @@ pub fn position_in(range: Range, number: F64) -> Position {
 
 // The claims are written in terms of these definitions, which are never compiled.
 
-// The rule for a parameter's values: one in each slice, or the categories within one of each other.
+// The rule for a parameter's values: one in each slice, the categories within one of each other, or
+// the levels used evenly and widely.
 pub spec fn Axis.is_covered_by(self, values: [Value]) -> Bool {
   match self {
     :slices(slices) => slices.are_each_used_once(values)
     :categories(names) => categories.is_balanced(names, values)
+    :levels(levels) => levels.are_covered_by(values)
   }
 }
 
@@ -106,6 +115,7 @@ pub spec fn Axis.has(self, value: Value) -> Bool {
   match self {
     :slices(slices) => slices.spans(value)
     :categories(names) => categories.is_listed(names, value)
+    :levels(levels) => levels.has(value)
   }
 }
 
@@ -113,6 +123,7 @@ pub spec fn Axis.place_of(self, value: Value) -> F64 {
   match self {
     :slices(slices) => if value is :number(number) { slices.range.fraction_of(number) } else { 0.0 }
     :categories(names) => F64(2 * categories.index_of(names, value))
+    :levels(levels) => levels.place_of(value)
   }
 }
 
@@ -120,6 +131,7 @@ pub spec fn Axis.has_room_for(self, run_count: Int) -> Bool {
   match self {
     :slices(slices) => slices.count() == run_count
     :categories(names) => names.size > 0 and names.all_distinct(name => name)
+    :levels(levels) => levels.are_valid()
   }
 }
 
@@ -131,6 +143,7 @@ pub spec fn is_wide_enough(parameter: Parameter, run_count: Int) -> Bool {
 // These could be a plan's values for the parameter.
 pub spec fn are_sound(parameter: Parameter, values: [Value]) -> Bool {
   if parameter.domain is :categorical(names) { return categories.is_balanced(names, values) }
+  if levels_of(parameter) is some(levels) { return levels.are_covered_by(values) }
   range_of(parameter) is some(range) and can_cut(range, values.size) and fill(range, values)
 }
 
@@ -145,16 +158,17 @@ pub spec fn range_of(parameter: Parameter) -> Range? {
   match parameter.domain {
     :numeric(low, high) => Range { scale: :linear, low, high }
     :logarithmic(low, high) => Range { scale: :logarithmic, low, high }
-    :categorical(_) => none
+    :categorical(_) | :listed(_) => none
   }
 }
 
-// The axis has the range or the categories that were declared.
+// The axis has the range, the categories or the levels that were declared.
 pub spec fn Axis.suits(self, parameter: Parameter, run_count: Int) -> Bool {
   @has_room_for(run_count) and match parameter.domain {
     :numeric(low, high) => @has_range(Range { scale: :linear, low, high })
     :logarithmic(low, high) => @has_range(Range { scale: :logarithmic, low, high })
     :categorical(declared) => self is :categories(names) and names == declared
+    :listed(_) => self is :levels(levels) and identical(levels_of(parameter), levels)
   }
 }
 

@@ -1,5 +1,5 @@
 // One parameter's value in every run. All of a plan's values are kept here, so the rules about
-// slices and categories are claimed of this type.
+// slices, categories and levels are claimed of this type.
 
 import random { Rng }
 import ./axis { Axis, Position, are_sound, is_wide_enough }
@@ -20,7 +20,7 @@ pub type Column {
 
 pub fn Column.draw(parameter: Parameter, run_count: Size, edit rng: Rng) -> Column fails Problem {
   require run_count >= 1
-  proved require parameter.has_usable_categories()
+  proved require parameter.is_usable()
   claim succeeds == is_wide_enough(parameter, run_count)
   claim if succeeds {
     result.values.size == run_count and identical(result.parameter, parameter)
@@ -33,7 +33,7 @@ pub fn Column.draw(parameter: Parameter, run_count: Size, edit rng: Rng) -> Colu
 // Makes a column from values that the caller already has.
 pub fn Column.restore(parameter: Parameter, take values: List<Value>) -> Column fails Problem {
   require values.size >= 1
-  proved require parameter.has_usable_categories()
+  proved require parameter.is_usable()
   claim succeeds == are_sound(parameter, old values)
   claim if succeeds {
     identical(result.values, old values) and identical(result.parameter, parameter)
@@ -41,7 +41,11 @@ pub fn Column.restore(parameter: Parameter, take values: List<Value>) -> Column 
 
   axis = Axis.new(parameter, values.size)
   proof axis.covering_is_sound(parameter, values)
-  if not axis.accepts(values) { fail :not_covered(parameter.name) }
+  if not axis.accepts(values) {
+    if axis is :levels(_) { fail :levels_not_covered(parameter.name) }
+    fail :not_covered(parameter.name)
+  }
+
   Column.of(parameter, axis, values)
 }
 

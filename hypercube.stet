@@ -37,8 +37,8 @@ pub type Plan { pub readonly run_count: Size, columns: List<Column> }
   claim @columns.all_distinct(column => column.parameter.name)
 
 // Makes a plan in which each slice of each numeric range holds one run, and each parameter's
-// categories are used as evenly as they can be. It then swaps values between runs to push close
-// pairs apart, unless `tries` is 0.
+// categories, steps or listed numbers are used as evenly as they can be. It then swaps values
+// between runs to push close pairs apart, unless `tries` is 0.
 pub fn Plan.new(
   parameters: [Parameter],
   run_count: Int,
@@ -177,7 +177,7 @@ pub fn Plan.spacing(self) -> F64? {
   spacing.smallest(@columns, @run_count).map(squared => squared.sqrt())
 }
 
-// Returns the largest absolute Pearson correlation between two numeric or logarithmic parameters,
+// Returns the largest absolute Pearson correlation between two parameters that aren't categorical,
 // each on its own scale. It's from 0 to 1, and smaller is better. Returns none unless there are at
 // least two such parameters and three runs.
 pub fn Plan.correlation(self) -> F64? {

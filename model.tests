@@ -4,7 +4,7 @@
 import ./hypercube { Parameter, Run }
 
 pub type RunCount = Int where 1 <= it <= 16
-pub type Kind = numeric | logarithmic | two_categories | five_categories
+pub type Kind = numeric | logarithmic | two_categories | five_categories | listed
 
 // One parameter of the first kind, and one for each of the others that's there.
 pub fn parameters_of(first: Kind, others: [Kind?; 4]) -> List<Parameter> {
@@ -22,6 +22,7 @@ pub fn parameter_of(kind: Kind, name: Str) -> Parameter {
     :logarithmic => Parameter.logarithmic(name, 1e-5, 0.3)
     :two_categories => Parameter.categorical(name, ["on", "off"])
     :five_categories => Parameter.categorical(name, ["a", "b", "c", "d", "e"])
+    :listed => Parameter.listed(name, [-2.5, 0.0, 16.0, 32.0, 1e300])
   }
 }
 
@@ -31,15 +32,37 @@ pub fn fraction(parameter: Parameter, run: Run) -> F64? {
     :numeric(low, high) => (run.number(parameter.name) - low) / (high - low)
     :logarithmic(low, high) => (run.number(parameter.name).ln() - low.ln()) / (high.ln() - low.ln())
     :categorical(_) => none
+    :listed(_) => {
+      numbers = try numbers_of(parameter)
+      F64(pick_of(numbers, run.number(parameter.name))) / F64(numbers.size - 1)
+    }
   }
 }
 
-// Whether every slice holds one run, and the categories' counts are within one of each other.
+// Every value of a stepped, whole or listed parameter.
+pub fn numbers_of(parameter: Parameter) -> List<F64>? {
+  match parameter.domain {
+    :listed(numbers) => numbers
+    :numeric(_, _) | :logarithmic(_, _) | :categorical(_) => none
+  }
+}
+
+// Which of the numbers this is exactly, or -1.
+fn pick_of(numbers: [F64], number: F64) -> Int {
+  numbers.find_where(declared => declared.bits() == number.bits()) else -1
+}
+
+// Whether every slice holds one run, the categories' counts are within one of each other, and the
+// other kinds keep the coverage rule.
 pub fn covers(parameters: [Parameter], runs: [Run]) -> Bool {
   parameters.all(parameter => {
     if parameter.domain is :categorical(names) {
       counts = names.map(name => runs.count(run => run.category(parameter.name) == name))
       return counts.sum() == runs.size and counts.all(a => counts.all(b => a - b <= 1))
+    }
+
+    if numbers_of(parameter) is some(numbers) {
+      return is_spread(numbers.size, runs.map(run => pick_of(numbers, run.number(parameter.name))))
     }
 
     fractions = runs.filter_map(run => fraction(parameter, run)).sorted()

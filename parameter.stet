@@ -1,8 +1,14 @@
 // What an engineer declares: the parameters that a plan varies.
 
+import ./levels { Levels }
 import ./problem { Problem }
+import ./slices { rises }
 
-pub type Domain = numeric(F64, F64) | logarithmic(F64, F64) | categorical(List<Text>)
+pub type Domain =
+  | numeric(F64, F64)
+  | logarithmic(F64, F64)
+  | categorical(List<Text>)
+  | listed(List<F64>)
 
 pub data Parameter { name: Text, domain: Domain }
 
@@ -21,11 +27,16 @@ pub fn Parameter.categorical(name: Str, take categories: List<Text>) -> Paramete
   Parameter { name, domain: :categorical(categories) }
 }
 
+// One of two or more numbers, in rising order. They count as evenly spaced.
+pub fn Parameter.listed(name: Str, take numbers: List<F64>) -> Parameter {
+  Parameter { name, domain: :listed(numbers) }
+}
+
 // Fails with the first mistake in the declarations.
 pub fn check_parameters(parameters: [Parameter]) fails Problem {
   claim succeeds == are_valid(parameters)
   claim if succeeds {
-    parameters.size < 1 << 32 and parameters.all(parameter => parameter.has_usable_categories())
+    parameters.size < 1 << 32 and parameters.all(parameter => parameter.is_usable())
   }
 
   if parameters.is_empty() { fail :no_parameters }
@@ -48,6 +59,11 @@ fn check_domain(name: Str, domain: Domain) fails Problem {
 
       // A category that's listed twice would get twice its share of the runs.
       if first_repeat(categories) is some(category) { fail :repeated_category(name, category) }
+    }
+    :listed(numbers) => {
+      if numbers.size < 2 { fail :too_few_listed(name) }
+      if not numbers.all(number => number.is_finite()) { fail :not_finite(name) }
+      if not rises(numbers) { fail :not_rising(name) }
     }
   }
 }
@@ -85,13 +101,18 @@ spec fn Parameter.is_valid(self) -> Bool {
     :numeric(low, high) => -F64.infinity() < low < high < F64.infinity()
     :logarithmic(low, high) => 0.0 < low < high < F64.infinity()
     :categorical(names) => names.size > 0 and names.all_distinct(name => name)
+    :listed(_) => levels_of(self) is some(levels) and levels.are_valid()
   }
 }
 
-pub spec fn Parameter.has_usable_categories(self) -> Bool {
-  if @domain is :categorical(names) {
-    0 < names.size < 1 << 32 and names.all_distinct(name => name)
-  } else {
-    true
+pub spec fn levels_of(parameter: Parameter) -> Levels? {
+  match parameter.domain {
+    :listed(numbers) => Levels.listed(numbers)
+    :numeric(_, _) | :logarithmic(_, _) | :categorical(_) => none
   }
+}
+
+// What an axis relies on, of a parameter that has been checked.
+pub spec fn Parameter.is_usable(self) -> Bool {
+  @is_valid() and if @domain is :categorical(names) { names.size < 1 << 32 } else { true }
 }

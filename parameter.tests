@@ -41,3 +41,16 @@ test "categories have to be there, and different" {
   repeated = Parameter.categorical("x", ["a", "b", "a"])
   expect check_parameters([repeated]) fails :repeated_category("x", "a")
 }
+
+fn check_list(numbers: List<F64>) { check_parameters([Parameter.listed("x", numbers)]) }
+
+test "a list needs two or more finite numbers, strictly rising" {
+  check_list([-F64.max_value(), 0.0, 5e-324, F64.max_value()])
+  expect check_list([]) fails :too_few_listed("x")
+  expect check_list([8.0]) fails :too_few_listed("x")
+  expect check_list([8.0, each(F64.infinity(), F64.nan())]) fails :not_finite("x")
+  expect check_list([-F64.infinity(), 8.0]) fails :not_finite("x")
+  expect check_list([8.0, 8.0, 16.0]) fails :not_rising("x")
+  expect check_list([16.0, 8.0]) fails :not_rising("x")
+  expect check_list([-0.0, 0.0]) fails :not_rising("x")
+}

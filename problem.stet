@@ -7,10 +7,14 @@ pub type Problem =
   | not_positive(Text)
   | no_categories(Text)
   | repeated_category(Text, Text)
+  | too_few_listed(Text)
+  | not_finite(Text)
+  | not_rising(Text)
   | no_runs
   | too_many_runs(Int)
   | too_narrow(Text, Int)
   | not_covered(Text)
+  | levels_not_covered(Text)
   | mismatched_run(Int)
   | no_number(Text)
   | no_category(Text)
@@ -25,10 +29,15 @@ pub Problem is Shown {
       :not_positive(name) => "{name} is logarithmic, so its bounds have to be above zero"
       :no_categories(name) => "{name} needs at least one category"
       :repeated_category(name, category) => "{name} lists {category} twice"
+      :too_few_listed(name) => "{name} needs at least two numbers in its list"
+      :not_finite(name) => "{name} lists a number that isn't finite"
+      :not_rising(name) => "{name} has to list its numbers in rising order, with none repeated"
       :no_runs => "a plan needs at least one run"
       :too_many_runs(limit) => "a plan can have at most {limit} runs"
       :too_narrow(name, count) => "the range of {name} is too narrow to cut into {count} slices"
       :not_covered(name) => "the runs don't cover the slices or categories of {name} evenly"
+      :levels_not_covered(name) =>
+        "the runs don't keep to the values of {name} and spread them evenly"
       :mismatched_run(index) => "run {index} doesn't have exactly the declared parameters"
       :no_number(name) => "the run has no number for {name}"
       :no_category(name) => "the run has no category for {name}"

@@ -7,10 +7,14 @@ test printed {
   :not_positive("rate")              => "rate is logarithmic, so its bounds have to be above zero"
   :no_categories("alloy")            => "alloy needs at least one category"
   :repeated_category("alloy", "tin") => "alloy lists tin twice"
+  :too_few_listed("mesh")            => "mesh needs at least two numbers in its list"
+  :not_finite("mesh")                => "mesh lists a number that isn't finite"
+  :not_rising("mesh")                => "mesh has to list its numbers in rising order, with none repeated"
   :no_runs                           => "a plan needs at least one run"
   :too_many_runs(9)                  => "a plan can have at most 9 runs"
   :too_narrow("rate", 40)            => "the range of rate is too narrow to cut into 40 slices"
   :not_covered("rate")               => "the runs don't cover the slices or categories of rate evenly"
+  :levels_not_covered("mesh")        => "the runs don't keep to the values of mesh and spread them evenly"
   :mismatched_run(2)                 => "run 2 doesn't have exactly the declared parameters"
   :no_number("alloy")                => "the run has no number for alloy"
   :no_category("rate")               => "the run has no category for rate"

@@ -10,7 +10,7 @@ pub data Run { values: Map<Text, Value> }
 
 pub Run is Json
 
-// Returns the value of a numeric or logarithmic parameter.
+// Returns the value of any parameter that isn't categorical.
 pub fn Run.number(self, name: Str) -> F64 fails Problem {
   claim if @values.get(name) is some(:number(number)) {
     succeeds and identical(result, number)

@@ -43,7 +43,7 @@ fn reduced(index: Int, count: Int) -> (Int, Int) {
   (top, bottom)
 }
 
-fn rises(edges: [F64]) -> Bool {
+pub fn rises(edges: [F64]) -> Bool {
   require edges.size >= 2
   claim result == is_rising(edges)
 
@@ -211,7 +211,7 @@ proof fn doubling_keeps_edge(range: Range, index: Int, count: Int) {
   claim identical(edge(range, 2 * index, 2 * count), edge(range, index, count))
 }
 
-spec fn is_rising(edges: [F64]) -> Bool {
+pub spec fn is_rising(edges: [F64]) -> Bool {
   every j in 0..edges.size {
     every i in 0..j { edges[i] < edges[j] }
   }

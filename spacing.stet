@@ -3,7 +3,7 @@
 import ./axis { Position, range_of }
 import ./categories { index_of }
 import ./column { Column }
-import ./parameter { Parameter }
+import ./parameter { Parameter, levels_of }
 import ./run { Run }
 import ./value { Value }
 
@@ -183,6 +183,10 @@ pub spec fn runs_are_apart(parameters: [Parameter], runs: [Run], least: F64) -> 
 spec fn gap_between(parameter: Parameter, a: Value?, b: Value?) -> F64 {
   if range_of(parameter) is some(range) and a is some(:number(x)) and b is some(:number(y)) {
     return squared_gap(range.fraction_of(x), range.fraction_of(y))
+  }
+
+  if levels_of(parameter) is some(levels) and a is some(first) and b is some(second) {
+    return squared_gap(levels.place_of(first), levels.place_of(second))
   }
 
   if a == b { 0.0 } else { 1.0 }
