@@ -7,6 +7,7 @@ import ./parameter { Parameter, levels_of }
 import ./problem { Problem }
 import ./range { Range }
 import ./slices { Slices, can_cut, fill }
+import ./steps { Steps }
 import ./value { Value }
 
 // Where a value is, on a scale on which a whole range is 1.
@@ -28,6 +29,8 @@ pub fn Axis.new(parameter: Parameter, run_count: Size) -> Axis fails Problem {
     :numeric(low, high) => Range { scale: :linear, low, high }
     :logarithmic(low, high) => Range { scale: :logarithmic, low, high }
     :categorical(names) => return :categories(names)
+    :stepped(low, high, step) =>
+      return :levels(:steps(Steps.stepped(parameter.name, low, high, step)))
     :listed(numbers) => return :levels(:listed(numbers))
   }
 
@@ -158,7 +161,7 @@ pub spec fn range_of(parameter: Parameter) -> Range? {
   match parameter.domain {
     :numeric(low, high) => Range { scale: :linear, low, high }
     :logarithmic(low, high) => Range { scale: :logarithmic, low, high }
-    :categorical(_) | :listed(_) => none
+    :categorical(_) | :stepped(_, _, _) | :listed(_) => none
   }
 }
 
@@ -168,7 +171,8 @@ pub spec fn Axis.suits(self, parameter: Parameter, run_count: Int) -> Bool {
     :numeric(low, high) => @has_range(Range { scale: :linear, low, high })
     :logarithmic(low, high) => @has_range(Range { scale: :logarithmic, low, high })
     :categorical(declared) => self is :categories(names) and names == declared
-    :listed(_) => self is :levels(levels) and identical(levels_of(parameter), levels)
+    :stepped(_, _, _) | :listed(_) =>
+      self is :levels(levels) and identical(levels_of(parameter), levels)
   }
 }
 

@@ -4,14 +4,16 @@
 import random { Rng }
 import ./slices { is_rising }
 import ./spread
+import ./steps { Steps }
 import ./value { Value }
 
-pub type Levels = listed(List<F64>)
+pub type Levels = steps(Steps) | listed(List<F64>)
 
 pub fn Levels.count(self) -> Size {
   proved require @are_valid()
 
   match self {
+    :steps(steps) => steps.count()
     :listed(numbers) => numbers.size
   }
 }
@@ -20,6 +22,7 @@ pub fn Levels.number_at(self, level: Int) -> F64 {
   proved require @are_valid() and 0 <= level < @count()
 
   match self {
+    :steps(steps) => steps.number_at(level)
     :listed(numbers) => numbers[level]
   }
 }
@@ -30,6 +33,7 @@ pub fn Levels.find(self, value: Value) -> Int? {
 
   :number(number) = value else return none
   level = match self {
+    :steps(steps) => try steps.level_near(number)
     :listed(numbers) => numbers.partition_point(listed => listed < number)
   }
 
@@ -84,6 +88,7 @@ fn Levels.picks_of(self, values: [Value]) -> List<Int>? {
 
 pub spec fn Levels.are_valid(self) -> Bool {
   match self {
+    :steps(steps) => steps.are_valid()
     :listed(numbers) => numbers.size >= 2 and numbers.all(x => x.is_finite()) and is_rising(numbers)
   }
 }

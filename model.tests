@@ -4,7 +4,7 @@
 import ./hypercube { Parameter, Run }
 
 pub type RunCount = Int where 1 <= it <= 16
-pub type Kind = numeric | logarithmic | two_categories | five_categories | listed
+pub type Kind = numeric | logarithmic | two_categories | five_categories | stepped | listed
 
 // One parameter of the first kind, and one for each of the others that's there.
 pub fn parameters_of(first: Kind, others: [Kind?; 4]) -> List<Parameter> {
@@ -22,6 +22,7 @@ pub fn parameter_of(kind: Kind, name: Str) -> Parameter {
     :logarithmic => Parameter.logarithmic(name, 1e-5, 0.3)
     :two_categories => Parameter.categorical(name, ["on", "off"])
     :five_categories => Parameter.categorical(name, ["a", "b", "c", "d", "e"])
+    :stepped => Parameter.stepped(name, -0.35, 1.05, 0.07)
     :listed => Parameter.listed(name, [-2.5, 0.0, 16.0, 32.0, 1e300])
   }
 }
@@ -32,7 +33,7 @@ pub fn fraction(parameter: Parameter, run: Run) -> F64? {
     :numeric(low, high) => (run.number(parameter.name) - low) / (high - low)
     :logarithmic(low, high) => (run.number(parameter.name).ln() - low.ln()) / (high.ln() - low.ln())
     :categorical(_) => none
-    :listed(_) => {
+    :stepped(_, _, _) | :listed(_) => {
       numbers = try numbers_of(parameter)
       F64(pick_of(numbers, run.number(parameter.name))) / F64(numbers.size - 1)
     }
@@ -42,6 +43,18 @@ pub fn fraction(parameter: Parameter, run: Run) -> F64? {
 // Every value of a stepped, whole or listed parameter.
 pub fn numbers_of(parameter: Parameter) -> List<F64>? {
   match parameter.domain {
+    :stepped(low, high, step) => {
+      // Printing to a few places and reading that back takes off the stray digits of a short
+      // number.
+      count = ((high - low) / step).round().to_int() else panic("it's finite")
+      List
+        .filled_by(count + 1, k => (low + F64(k) * step).to_fixed(6))
+        .map(typed => if typed == "-0.000000" {
+          0.0
+        } else {
+          typed.to_float() else panic("it's a number")
+        })
+    }
     :listed(numbers) => numbers
     :numeric(_, _) | :logarithmic(_, _) | :categorical(_) => none
   }

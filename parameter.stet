@@ -3,11 +3,13 @@
 import ./levels { Levels }
 import ./problem { Problem }
 import ./slices { rises }
+import ./steps { Steps, written_as }
 
 pub type Domain =
   | numeric(F64, F64)
   | logarithmic(F64, F64)
   | categorical(List<Text>)
+  | stepped(F64, F64, F64)
   | listed(List<F64>)
 
 pub data Parameter { name: Text, domain: Domain }
@@ -25,6 +27,11 @@ pub fn Parameter.logarithmic(name: Str, low: F64, high: F64) -> Parameter {
 // One of several named choices, which have no order.
 pub fn Parameter.categorical(name: Str, take categories: List<Text>) -> Parameter {
   Parameter { name, domain: :categorical(categories) }
+}
+
+// One of low, low + step and so on, up to and including high, each exactly as it would be typed.
+pub fn Parameter.stepped(name: Str, low: F64, high: F64, step: F64) -> Parameter {
+  Parameter { name, domain: :stepped(low, high, step) }
 }
 
 // One of two or more numbers, in rising order. They count as evenly spaced.
@@ -60,6 +67,7 @@ fn check_domain(name: Str, domain: Domain) fails Problem {
       // A category that's listed twice would get twice its share of the runs.
       if first_repeat(categories) is some(category) { fail :repeated_category(name, category) }
     }
+    :stepped(low, high, step) => _ = Steps.stepped(name, low, high, step)
     :listed(numbers) => {
       if numbers.size < 2 { fail :too_few_listed(name) }
       if not numbers.all(number => number.is_finite()) { fail :not_finite(name) }
@@ -101,12 +109,13 @@ spec fn Parameter.is_valid(self) -> Bool {
     :numeric(low, high) => -F64.infinity() < low < high < F64.infinity()
     :logarithmic(low, high) => 0.0 < low < high < F64.infinity()
     :categorical(names) => names.size > 0 and names.all_distinct(name => name)
-    :listed(_) => levels_of(self) is some(levels) and levels.are_valid()
+    :stepped(_, _, _) | :listed(_) => levels_of(self) is some(levels) and levels.are_valid()
   }
 }
 
 pub spec fn levels_of(parameter: Parameter) -> Levels? {
   match parameter.domain {
+    :stepped(low, high, step) => Levels.steps(try written_as(low, high, step))
     :listed(numbers) => Levels.listed(numbers)
     :numeric(_, _) | :logarithmic(_, _) | :categorical(_) => none
   }

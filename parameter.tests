@@ -54,3 +54,35 @@ test "a list needs two or more finite numbers, strictly rising" {
   expect check_list([16.0, 8.0]) fails :not_rising("x")
   expect check_list([-0.0, 0.0]) fails :not_rising("x")
 }
+
+fn step_problem(low: F64, high: F64, step: F64) -> Problem? {
+  check_parameters([Parameter.stepped("x", low, high, step)]) catch problem { return problem }
+  none
+}
+
+test "a stepped parameter needs finite bounds in order, and a finite step above zero" {
+  (low, high) = each((1.0, 1.0), (2.0, 1.0), (-0.0, 0.0), (F64.nan(), 1.0), (1.0, F64.infinity()))
+  expect step_problem(low, high, 1.0) == :bad_bounds("x")
+  expect step_problem(0.0, 1.0, each(0.0, -0.0, -0.5, F64.nan(), F64.infinity())) == :bad_step("x")
+}
+
+test step_problem {
+  0.0, 1.0, 1.0                                   => none
+  0.1, 0.7, 0.2                                   => none
+  0.0, 1.0, 0.3                                   => :uneven_steps("x")
+  0.0, 1.0, 2.0                                   => :uneven_steps("x")
+  0.05, 1.0, 0.1                                  => :uneven_steps("x")
+  0.0, 1.0, 1e-9                                  => none
+  -1e-9, 1.0, 1e-9                                => :too_many_steps("x")
+  0.0, 2e-15, 1e-15                               => none
+  0.0, 2e-16, 1e-16                               => :too_many_places("x")
+  0.0, 1.0, 0.3333333333333333                    => :too_many_places("x")
+  5e-324, 1.0, 1.0                                => :too_many_places("x")
+  0.0, 0.999999999999999, 0.333333333333333       => none
+  1e-15, 1.0, 0.333333333333333                   => :too_many_digits("x")
+  99_999_999_999_999.0, 99_999_999_999_999.5, 0.5 => none
+  99_999_999_999_999.0, 1e14, 0.5                 => :too_many_digits("x")
+  -1e15, 0.0, 1e14                                => :too_many_digits("x")
+  -5e14, 5e14, 1e15                               => :too_many_digits("x")
+  0.0, 1e308, 1e307                               => :too_many_digits("x")
+}

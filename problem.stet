@@ -7,6 +7,11 @@ pub type Problem =
   | not_positive(Text)
   | no_categories(Text)
   | repeated_category(Text, Text)
+  | bad_step(Text)
+  | too_many_places(Text)
+  | too_many_digits(Text)
+  | uneven_steps(Text)
+  | too_many_steps(Text)
   | too_few_listed(Text)
   | not_finite(Text)
   | not_rising(Text)
@@ -29,6 +34,12 @@ pub Problem is Shown {
       :not_positive(name) => "{name} is logarithmic, so its bounds have to be above zero"
       :no_categories(name) => "{name} needs at least one category"
       :repeated_category(name, category) => "{name} lists {category} twice"
+      :bad_step(name) => "{name} needs a finite step above zero"
+      :too_many_places(name) => "{name} has a bound or a step with over 15 decimal places"
+      :too_many_digits(name) =>
+        "{name} needs over 15 digits to write its bounds and step to the same decimal place"
+      :uneven_steps(name) => "the bounds of {name} aren't a whole number of steps apart"
+      :too_many_steps(name) => "{name} has over a billion steps"
       :too_few_listed(name) => "{name} needs at least two numbers in its list"
       :not_finite(name) => "{name} lists a number that isn't finite"
       :not_rising(name) => "{name} has to list its numbers in rising order, with none repeated"

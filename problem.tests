@@ -7,6 +7,11 @@ test printed {
   :not_positive("rate")              => "rate is logarithmic, so its bounds have to be above zero"
   :no_categories("alloy")            => "alloy needs at least one category"
   :repeated_category("alloy", "tin") => "alloy lists tin twice"
+  :bad_step("dial")                  => "dial needs a finite step above zero"
+  :too_many_places("dial")           => "dial has a bound or a step with over 15 decimal places"
+  :too_many_digits("dial")           => "dial needs over 15 digits to write its bounds and step to the same decimal place"
+  :uneven_steps("dial")              => "the bounds of dial aren't a whole number of steps apart"
+  :too_many_steps("dial")            => "dial has over a billion steps"
   :too_few_listed("mesh")            => "mesh needs at least two numbers in its list"
   :not_finite("mesh")                => "mesh lists a number that isn't finite"
   :not_rising("mesh")                => "mesh has to list its numbers in rising order, with none repeated"

@@ -1,0 +1,107 @@
+// Counts a stepped parameter's numbers off exactly, with no rounding from one step to the next.
+
+import ./problem { Problem }
+import ./value { max_whole }
+
+const max_places = 15
+const max_steps = 1_000_000_000
+
+// The three are in units of the last decimal place, so -0.3 to 2 by 0.1 is -3 to 20 by 1.
+pub data Steps { low: Int, high: Int, step: Int, places: Int }
+
+// Reads each number as the shortest decimal that prints it.
+pub fn Steps.stepped(name: Str, low: F64, high: F64, step: F64) -> Steps fails Problem {
+  claim succeeds == (written_as(low, high, step) is some(steps) and steps.are_valid())
+  claim if succeeds { written_as(low, high, step) == result }
+
+  (low_digits, low_exponent) = low.decimal_digits() else fail :bad_bounds(name)
+  (high_digits, high_exponent) = high.decimal_digits() else fail :bad_bounds(name)
+  (step_digits, step_exponent) = step.decimal_digits() else fail :bad_step(name)
+  places = max(max(0, -step_exponent), max(-low_exponent, -high_exponent))
+  if places > max_places { fail :too_many_places(name) }
+
+  steps = Steps {
+    low: with_zeros(low_digits, low_exponent + places) else fail :too_many_digits(name),
+    high: with_zeros(high_digits, high_exponent + places) else fail :too_many_digits(name),
+    step: with_zeros(step_digits, step_exponent + places) else fail :too_many_digits(name),
+    places,
+  }
+
+  steps.check(name)
+  steps
+}
+
+// Writes zeros after some digits. Returns none if that's too many for an Int.
+fn with_zeros(digits: Int, zeros: Size) -> Int? {
+  var number = digits
+  for _ in 0..zeros { number = try number.checked_mul(10) }
+  number
+}
+
+fn Steps.check(self, name: Str) fails Problem {
+  if @low >= @high { fail :bad_bounds(name) }
+  if @step <= 0 { fail :bad_step(name) }
+  if @low < -max_whole or @high > max_whole or @step > max_whole { fail :too_many_digits(name) }
+  if (@high - @low) % @step != 0 { fail :uneven_steps(name) }
+  if (@high - @low) / @step > max_steps { fail :too_many_steps(name) }
+}
+
+// How many numbers there are, counting both ends.
+pub fn Steps.count(self) -> Size {
+  proved require @are_valid()
+
+  (@high - @low) / @step + 1
+}
+
+// A float holds both sides of the division exactly, so it's only rounded once, as typing it is.
+pub fn Steps.number_at(self, level: Int) -> F64 {
+  proved require @are_valid() and 0 <= level < @count()
+
+  F64(@low + level * @step) / @units_in_one()
+}
+
+// Returns the only level that a number could be, or none if it's out of range.
+pub fn Steps.level_near(self, number: F64) -> Int? {
+  proved require @are_valid()
+
+  units = try (number * @units_in_one()).round().to_int(@low, @high)
+  (units - @low) / @step
+}
+
+fn Steps.units_in_one(self) -> F64 {
+  proved require @are_valid()
+
+  F64(10.pow(@places))
+}
+
+// The claims are written in terms of these definitions, which are never compiled.
+
+pub spec fn Steps.are_valid(self) -> Bool {
+  0 <= @places <= 15
+    and -1_000_000_000_000_000 < @low < @high < 1_000_000_000_000_000
+    and 0 < @step < 1_000_000_000_000_000
+    and (@high - @low) % @step == 0
+    and (@high - @low) / @step <= 1_000_000_000
+}
+
+// The three numbers, written to the same number of decimal places. It's none if one of them isn't
+// finite, or is then too long for an Int.
+pub spec fn written_as(low: F64, high: F64, step: F64) -> Steps? {
+  places = max(places_in(low), max(places_in(high), places_in(step)))
+  Steps {
+    low: try in_units(low, places),
+    high: try in_units(high, places),
+    step: try in_units(step, places),
+    places,
+  }
+}
+
+spec fn places_in(number: F64) -> Int {
+  if number.decimal_digits() is some((_, exponent)) { max(0, -exponent) } else { 0 }
+}
+
+spec fn in_units(number: F64, places: Int) -> Int? {
+  (digits, exponent) = try number.decimal_digits()
+  units = digits * 10.power(exponent + places)
+  if Int.min_value() <= units <= Int.max_value() { units } else { none }
+}
