@@ -31,6 +31,7 @@ pub fn Axis.new(parameter: Parameter, run_count: Size) -> Axis fails Problem {
     :categorical(names) => return :categories(names)
     :stepped(low, high, step) =>
       return :levels(:steps(Steps.stepped(parameter.name, low, high, step)))
+    :whole(low, high) => return :levels(:steps(Steps.whole(parameter.name, low, high)))
     :listed(numbers) => return :levels(:listed(numbers))
   }
 
@@ -161,7 +162,7 @@ pub spec fn range_of(parameter: Parameter) -> Range? {
   match parameter.domain {
     :numeric(low, high) => Range { scale: :linear, low, high }
     :logarithmic(low, high) => Range { scale: :logarithmic, low, high }
-    :categorical(_) | :stepped(_, _, _) | :listed(_) => none
+    :categorical(_) | :stepped(_, _, _) | :whole(_, _) | :listed(_) => none
   }
 }
 
@@ -171,7 +172,7 @@ pub spec fn Axis.suits(self, parameter: Parameter, run_count: Int) -> Bool {
     :numeric(low, high) => @has_range(Range { scale: :linear, low, high })
     :logarithmic(low, high) => @has_range(Range { scale: :logarithmic, low, high })
     :categorical(declared) => self is :categories(names) and names == declared
-    :stepped(_, _, _) | :listed(_) =>
+    :stepped(_, _, _) | :whole(_, _) | :listed(_) =>
       self is :levels(levels) and identical(levels_of(parameter), levels)
   }
 }

@@ -3,6 +3,7 @@
 import json
 import random
 import ./hypercube { Parameter, Plan, Run }
+import ./model
 
 fn plan_for(parameters: [Parameter], run_count: Int, seed: Int = 1, tries: Size = 30) -> Plan {
   var rng = random.new(seed)
@@ -113,4 +114,91 @@ test "any three floats are refused or give a sound plan" (low: F64, high: F64, s
   }
 
   expect numbers_in(reloaded(parameters, plan), "x").all(number => low <= number <= high)
+}
+
+fn wholes_in(runs: [Run], name: Str) -> List<Int> { runs.map(run => run.whole_number(name)) }
+
+fn one_to(high: Int) -> Parameter { Parameter.whole("x", 1, high) }
+
+fn has_one_from_each(numbers: [Int], groups: [List<Int>]) -> Bool {
+  numbers.size == groups.size and groups.all(group => numbers.count(x => group.has(x)) == 1)
+}
+
+test "four runs from 1 to 10 take one from each group, and any of the ten can come up" {
+  var seen = Set<Int>()
+  for seed in 0..50 {
+    numbers = wholes_in(plan_for([one_to(10)], 4, seed).runs(), "x")
+    expect has_one_from_each(numbers, [[1, 2, 3], [4, 5], [6, 7, 8], [9, 10]])
+    seen.extend(numbers)
+  }
+
+  expect seen.size == 10
+}
+
+test "doubling fills the empty halves, and goes on once the runs outnumber the values" (seed: Int) {
+  var rng = random.new(seed)
+  eight = rebuilt(one_to(10), [2.0, 4.0, 8.0, 9.0]).doubled(edit rng, tries: 30)
+  first = wholes_in(eight.runs(), "x")
+  expect first[..4] == [2, 4, 8, 9] and has_one_from_each(first[4..], [[3], [5], [10], [6, 7]])
+
+  all = wholes_in(eight.doubled(edit rng, tries: 30).runs(), "x")
+  expect all.size == 16 and all[..8] == first and Set.of(all).size == 10
+  twice = Set.of(all).keys().filter(number => all.count(x => x == number) == 2)
+  expect has_one_from_each(twice, [[1, 2], [3, 4], [5], [6, 7], [8, 9], [10]])
+}
+
+test "saved whole numbers have to be the parameter's own, and spread out" {
+  four = each([1.0, 3.0, 6.0, 9.0], [2.0, 4.5, 8.0, 9.0], [2.0, 4.0, 8.0, 11.0])
+  expect rebuilt(one_to(10), four) fails :levels_not_covered("x")
+
+  _ = rebuilt(one_to(4), [1.0, 1.0, 2.0, 3.0, 4.0, 4.0])
+  six = each([1.0, 1.0, 2.0, 2.0, 3.0, 4.0], [1.0, 1.0, 1.0, 2.0, 3.0, 4.0])
+  expect rebuilt(one_to(4), six) fails :levels_not_covered("x")
+}
+
+test "the largest whole numbers are never too narrow" {
+  var rng = random.new(1)
+  parameter = Parameter.whole("x", 999_999_999_999_998, 999_999_999_999_999)
+  numbers = wholes_in(plan_for([parameter], 5).doubled(edit rng, tries: 30).runs(), "x")
+  expect numbers.sorted() == [999_999_999_999_998; 5][..] + [999_999_999_999_999; 5]
+}
+
+test "a mesh and layers are scored as if evenly spaced, and have no slices" {
+  runs = [(16.0, 1.0), (32.0, 3.0), (64.0, 2.0), (128.0, 4.0)].map(((size, layers)) => Run {
+    values: Map.of_pairs([("mesh", Value.number(size)), ("layers", Value.number(layers))]),
+  })
+
+  plan = Plan.from_runs([mesh(), Parameter.whole("layers", 1, 4)], runs)
+  expect plan.spacing() is some(spacing) and spacing.is_near(2.0.sqrt() / 3.0, 1e-15)
+  expect plan.correlation() is some(correlation) and correlation.is_near(0.8, 1e-15)
+  expect plan.run(2).whole_number("mesh") == 64
+  expect plan.slice_edges("mesh") is none and plan.slice_edges("layers") is none
+}
+
+test "a plan that mixes the kinds can be saved, loaded and doubled" {
+  parameters = [
+    Parameter.stepped("temperature", 600.0, 900.0, 0.5),
+    Parameter.whole("layers", 2, 6),
+    Parameter.whole("grains", 0, 1_000_000_000),
+    Parameter.logarithmic("cooling rate", 0.01, 100.0),
+    Parameter.categorical("alloy", ["steel", "brass", "bronze"]),
+  ]
+
+  var rng = random.new(1)
+  forty = plan_for(parameters, 40, tries: 500)
+  eighty = reloaded(parameters, forty).doubled(edit rng, tries: 500)
+  expect eighty.runs()[..40] == forty.runs()
+
+  (plan, count) = each((forty, 40), (eighty, 80))
+  expect Set.of(numbers_in(plan, "temperature").map(x => x.bits())).size == count
+  layers = wholes_in(plan.runs(), "layers")
+  for number in 2..=6 { expect layers.count(x => x == number) == count / 5 }
+  expect model.is_spread(1_000_000_001, wholes_in(plan.runs(), "grains"))
+}
+
+// Users keep these files between versions of the package.
+test "these kinds are saved as plain numbers" {
+  saved = `[{"values":{"x":{"number":3},"dial":{"number":0.3},"mesh":{"number":64}}}]`
+  parameters = [one_to(4), Parameter.stepped("dial", 0.0, 1.0, 0.1), mesh()]
+  expect json.encode(Plan.from_runs(parameters, json.decode<List<Run>>(saved)).runs()) == saved
 }

@@ -4,7 +4,7 @@
 import ./hypercube { Parameter, Run }
 
 pub type RunCount = Int where 1 <= it <= 16
-pub type Kind = numeric | logarithmic | two_categories | five_categories | stepped | listed
+pub type Kind = numeric | logarithmic | two_categories | five_categories | stepped | whole | listed
 
 // One parameter of the first kind, and one for each of the others that's there.
 pub fn parameters_of(first: Kind, others: [Kind?; 4]) -> List<Parameter> {
@@ -23,6 +23,7 @@ pub fn parameter_of(kind: Kind, name: Str) -> Parameter {
     :two_categories => Parameter.categorical(name, ["on", "off"])
     :five_categories => Parameter.categorical(name, ["a", "b", "c", "d", "e"])
     :stepped => Parameter.stepped(name, -0.35, 1.05, 0.07)
+    :whole => Parameter.whole(name, -1, 1)
     :listed => Parameter.listed(name, [-2.5, 0.0, 16.0, 32.0, 1e300])
   }
 }
@@ -33,7 +34,7 @@ pub fn fraction(parameter: Parameter, run: Run) -> F64? {
     :numeric(low, high) => (run.number(parameter.name) - low) / (high - low)
     :logarithmic(low, high) => (run.number(parameter.name).ln() - low.ln()) / (high.ln() - low.ln())
     :categorical(_) => none
-    :stepped(_, _, _) | :listed(_) => {
+    :stepped(_, _, _) | :whole(_, _) | :listed(_) => {
       numbers = try numbers_of(parameter)
       F64(pick_of(numbers, run.number(parameter.name))) / F64(numbers.size - 1)
     }
@@ -55,6 +56,7 @@ pub fn numbers_of(parameter: Parameter) -> List<F64>? {
           typed.to_float() else panic("it's a number")
         })
     }
+    :whole(low, high) => List.filled_by(high - low + 1, k => F64(low + k))
     :listed(numbers) => numbers
     :numeric(_, _) | :logarithmic(_, _) | :categorical(_) => none
   }

@@ -3,13 +3,14 @@
 import ./levels { Levels }
 import ./problem { Problem }
 import ./slices { rises }
-import ./steps { Steps, written_as }
+import ./steps { Steps, by_ones, written_as }
 
 pub type Domain =
   | numeric(F64, F64)
   | logarithmic(F64, F64)
   | categorical(List<Text>)
   | stepped(F64, F64, F64)
+  | whole(Int, Int)
   | listed(List<F64>)
 
 pub data Parameter { name: Text, domain: Domain }
@@ -32,6 +33,11 @@ pub fn Parameter.categorical(name: Str, take categories: List<Text>) -> Paramete
 // One of low, low + step and so on, up to and including high, each exactly as it would be typed.
 pub fn Parameter.stepped(name: Str, low: F64, high: F64, step: F64) -> Parameter {
   Parameter { name, domain: :stepped(low, high, step) }
+}
+
+// A whole number from low up to and including high.
+pub fn Parameter.whole(name: Str, low: Int, high: Int) -> Parameter {
+  Parameter { name, domain: :whole(low, high) }
 }
 
 // One of two or more numbers, in rising order. They count as evenly spaced.
@@ -68,6 +74,7 @@ fn check_domain(name: Str, domain: Domain) fails Problem {
       if first_repeat(categories) is some(category) { fail :repeated_category(name, category) }
     }
     :stepped(low, high, step) => _ = Steps.stepped(name, low, high, step)
+    :whole(low, high) => _ = Steps.whole(name, low, high)
     :listed(numbers) => {
       if numbers.size < 2 { fail :too_few_listed(name) }
       if not numbers.all(number => number.is_finite()) { fail :not_finite(name) }
@@ -109,13 +116,15 @@ spec fn Parameter.is_valid(self) -> Bool {
     :numeric(low, high) => -F64.infinity() < low < high < F64.infinity()
     :logarithmic(low, high) => 0.0 < low < high < F64.infinity()
     :categorical(names) => names.size > 0 and names.all_distinct(name => name)
-    :stepped(_, _, _) | :listed(_) => levels_of(self) is some(levels) and levels.are_valid()
+    :stepped(_, _, _) | :whole(_, _) | :listed(_) =>
+      levels_of(self) is some(levels) and levels.are_valid()
   }
 }
 
 pub spec fn levels_of(parameter: Parameter) -> Levels? {
   match parameter.domain {
     :stepped(low, high, step) => Levels.steps(try written_as(low, high, step))
+    :whole(low, high) => Levels.steps(by_ones(low, high))
     :listed(numbers) => Levels.listed(numbers)
     :numeric(_, _) | :logarithmic(_, _) | :categorical(_) => none
   }

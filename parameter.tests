@@ -86,3 +86,20 @@ test step_problem {
   -5e14, 5e14, 1e15                               => :too_many_digits("x")
   0.0, 1e308, 1e307                               => :too_many_digits("x")
 }
+
+fn whole_problem(low: Int, high: Int) -> Problem? {
+  check_parameters([Parameter.whole("x", low, high)]) catch problem { return problem }
+  none
+}
+
+test whole_problem {
+  5, 5                                         => :bad_bounds("x")
+  6, 5                                         => :bad_bounds("x")
+  0, 1_000_000_000                             => none
+  0, 1_000_000_001                             => :too_many_steps("x")
+  999_999_999_999_998, 999_999_999_999_999     => none
+  999_999_999_999_999, 1_000_000_000_000_000   => :too_many_digits("x")
+  -999_999_999_999_999, -999_999_999_999_998   => none
+  -1_000_000_000_000_000, -999_999_999_999_999 => :too_many_digits("x")
+  Int.min_value(), Int.max_value()             => :too_many_digits("x")
+}

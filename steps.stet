@@ -1,4 +1,5 @@
-// Counts a stepped parameter's numbers off exactly, with no rounding from one step to the next.
+// Counts a stepped or whole parameter's numbers off exactly, with no rounding from one step to the
+// next.
 
 import ./problem { Problem }
 import ./value { max_whole }
@@ -27,6 +28,15 @@ pub fn Steps.stepped(name: Str, low: F64, high: F64, step: F64) -> Steps fails P
     places,
   }
 
+  steps.check(name)
+  steps
+}
+
+pub fn Steps.whole(name: Str, low: Int, high: Int) -> Steps fails Problem {
+  claim succeeds == by_ones(low, high).are_valid()
+  claim if succeeds { result == by_ones(low, high) }
+
+  steps = Steps { low, high, step: 1, places: 0 }
   steps.check(name)
   steps
 }
@@ -83,6 +93,8 @@ pub spec fn Steps.are_valid(self) -> Bool {
     and (@high - @low) % @step == 0
     and (@high - @low) / @step <= 1_000_000_000
 }
+
+pub spec fn by_ones(low: Int, high: Int) -> Steps { Steps { low, high, step: 1, places: 0 } }
 
 // The three numbers, written to the same number of decimal places. It's none if one of them isn't
 // finite, or is then too long for an Int.
