@@ -21,6 +21,7 @@ fn fifth(fraction: F64) -> Int { (5.0 * fraction).to_int(0, 4) else panic("it's 
 fn levels(parameter: Parameter, runs: [Run]) -> List<Int> {
   runs.map(run => match parameter.domain {
     :categorical(names) => names.find(run.category(parameter.name)) else panic("it's declared")
+    :whole(low, high) => 5 * (run.whole_number(parameter.name) - low) / (high - low + 1)
     else => fifth(model.fraction(parameter, run) else panic("it's a number"))
   })
 }
@@ -47,24 +48,36 @@ test "a number can be anywhere in its slice, wherever that slice is" {
   expect are_independent(levels(parameter, runs), places_in_slices(parameter, runs, slice_count))
 }
 
+test "a whole number can be anywhere in its group, wherever that group is" {
+  parameter = Parameter.whole("x", 0, 999_999_999)
+  (first, added) = old_and_new_runs([parameter])
+  (runs, group_size) = each((first, 400_000), (added, 200_000))
+  places = runs.map(run => 5 * (run.whole_number("x") % group_size) / group_size)
+  expect are_independent(levels(parameter, runs), places)
+}
+
+// The first whole parameter has fewer values than there are runs, and the second has more.
+fn samples(name: Str) -> List<Parameter> {
+  [Kind.numeric, :logarithmic, :five_categories].map(kind => model.parameter_of(kind, name))
+    + [Parameter.whole(name, 0, 4), Parameter.whole(name, 0, 999_999_999)]
+}
+
 test "two parameters that are alike don't move in step" {
-  kind = each(Kind.numeric, :logarithmic, :five_categories)
-  (x, y) = (model.parameter_of(kind, "x"), model.parameter_of(kind, "y"))
+  kind = each(0..5)
+  (x, y) = (samples("x")[kind], samples("y")[kind])
   (first, added) = old_and_new_runs([x, y])
   expect are_independent(levels(x, first), levels(y, first))
   expect are_independent(levels(x, added), levels(y, added))
 }
 
 test "a new run doesn't sit beside an old one" {
-  kind = each(Kind.numeric, :logarithmic, :five_categories)
-  parameter = model.parameter_of(kind, "x")
+  parameter = each(samples("x"))
   (first, added) = old_and_new_runs([parameter])
   expect are_independent(levels(parameter, first), levels(parameter, added))
 }
 
 test "a run's value says nothing about the next run's" {
-  kind = each(Kind.numeric, :logarithmic, :five_categories)
-  parameter = model.parameter_of(kind, "x")
+  parameter = each(samples("x"))
   (first, added) = old_and_new_runs([parameter])
   in_order = levels(parameter, each(first, added))
   expect are_independent(in_order[..run_count - 1], in_order[1..])
