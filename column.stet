@@ -67,6 +67,7 @@ pub fn Column.swap(edit self, a: Size, b: Size) {
   claim identical(@parameter, old @parameter) and identical(@values, (old @values).swapped(a, b))
   claim identical(@positions, (old @positions).swapped(a, b))
 
+  proof if @axis is :levels(levels) { levels.swapping_keeps_cover(@values, a, b) }
   @values.swap(a, b)
   @positions.swap(a, b)
 }

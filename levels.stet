@@ -11,6 +11,7 @@ pub type Levels = steps(Steps) | listed(List<F64>)
 
 pub fn Levels.count(self) -> Size {
   proved require @are_valid()
+  claim result >= 2
 
   match self {
     :steps(steps) => steps.count()
@@ -30,8 +31,10 @@ pub fn Levels.number_at(self, level: Int) -> F64 {
 // Returns the level that a value is exactly, or none if there isn't one.
 pub fn Levels.find(self, value: Value) -> Int? {
   proved require @are_valid()
+  claim (result else -1) == @level_of(value) and (result is not none) == @has(value)
 
   :number(number) = value else return none
+  proof if self is :steps(steps) and @has(value) { steps.number_leads_back(@level_of(value)) }
   level = match self {
     :steps(steps) => try steps.level_near(number)
     :listed(numbers) => numbers.partition_point(listed => listed < number)
@@ -62,7 +65,9 @@ pub fn Levels.draw_more(self, earlier: [Value], edit rng: Rng) -> List<Value> {
   proved require @are_valid() and @are_covered_by(earlier)
   claim result.size == earlier.size and @are_covered_by(earlier + result)
 
-  @values_of(spread.draw_more(@count(), @picks_of(earlier) else never, edit rng))
+  added = @values_of(spread.draw_more(@count(), @picks_of(earlier) else never, edit rng))
+  prove @levels_in(earlier + added) == @levels_in(earlier) + @levels_in(added)
+  added
 }
 
 // Whether each value is one of the levels, and together they keep the coverage rule.
@@ -74,13 +79,31 @@ pub fn Levels.accepts(self, values: [Value]) -> Bool {
 }
 
 fn Levels.values_of(self, picks: [Int]) -> List<Value> {
+  proved require @are_valid() and spread.are_levels(@count(), picks)
+  claim @levels_in(result) == picks
+
+  prove every level in picks { @level_of(Value.number(@number_at(level))) == level } by {
+    @only_one_level_holds(level, Value.number(@number_at(level)))
+  }
+
   picks.map(level => Value.number(@number_at(level)))
 }
 
 // Returns each value's level, or none if one of them has none.
 fn Levels.picks_of(self, values: [Value]) -> List<Int>? {
+  proved require @are_valid()
+  claim (result is not none) == spread.are_levels(@count(), @levels_in(values))
+  claim if result is some(picks) { picks == @levels_in(values) }
+
   var picks = List<Int>()
-  for value in values { picks.push(try @find(value)) }
+  for done, value in values {
+    invariant picks.size == done
+    invariant every at, pick in picks { pick == @level_of(values[at]) and pick >= 0 }
+
+    prove @levels_in(values)[done] == @level_of(value)
+    picks.push(try @find(value))
+  }
+
   picks
 }
 
@@ -93,9 +116,26 @@ pub spec fn Levels.are_valid(self) -> Bool {
   }
 }
 
+// The value is exactly this level's number.
+pub spec fn Levels.holds(self, level: Int, value: Value) -> Bool {
+  @are_valid() and 0 <= level < @count() and value is :number(x) and identical(x, @number_at(level))
+}
+
 // This is -1 for a value that isn't one of the levels.
 pub spec fn Levels.level_of(self, value: Value) -> Int {
-  if @are_valid() and @find(value) is some(level) { level } else { -1 }
+  opaque
+
+  claim result == -1 or @holds(result, value)
+  claim every level: Int {
+    if @holds(level, value) { 0 <= result <= level }
+  }
+
+  if not @are_valid() { return -1 }
+  range_list(0, @count()).find_where(level => @holds(level, value)) else -1
+}
+
+pub spec fn Levels.levels_in(self, values: [Value]) -> [Int] {
+  values.map(value => @level_of(value))
 }
 
 pub spec fn Levels.has(self, value: Value) -> Bool { @level_of(value) >= 0 }
@@ -105,5 +145,24 @@ pub spec fn Levels.place_of(self, value: Value) -> F64 {
 }
 
 pub spec fn Levels.are_covered_by(self, values: [Value]) -> Bool {
-  @are_valid() and spread.is_even(@count(), values.map(value => @level_of(value)))
+  @are_valid() and spread.is_even(@count(), @levels_in(values))
+}
+
+pub proof fn Levels.only_one_level_holds(self, level: Int, value: Value) {
+  require @are_valid() and 0 <= level < @count()
+  claim @holds(level, value) == (@level_of(value) == level)
+
+  if self is :steps(steps) and @holds(level, value) {
+    steps.number_leads_back(level)
+    steps.number_leads_back(@level_of(value))
+  }
+}
+
+pub proof fn Levels.swapping_keeps_cover(self, values: [Value], a: Int, b: Int) {
+  require @are_covered_by(values) and 0 <= a < values.size and 0 <= b < values.size
+  claim @are_covered_by(values.swapped(a, b))
+
+  prove @levels_in(values.swapped(a, b)) == @levels_in(values).swapped(a, b)
+
+  spread.order_is_ignored(@count(), @levels_in(values), @levels_in(values).swapped(a, b))
 }

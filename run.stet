@@ -23,10 +23,14 @@ pub fn Run.number(self, name: Str) -> F64 fails Problem {
 
 // Returns any parameter's number as an Int, unless it has a fraction or over 15 digits.
 pub fn Run.whole_number(self, name: Str) -> Int fails Problem {
-  claim if @values.get(name) is some(:number(x)) and x == x.floor() and x.abs() < 1e15 {
-    succeeds and F64(result) == x
-  } else {
-    fails
+  claim if succeeds {
+    -1_000_000_000_000_000 < result < 1_000_000_000_000_000 and @number(name) == F64(result)
+  }
+
+  claim every whole in -999_999_999_999_999..=999_999_999_999_999 {
+    if @values.get(name) is some(:number(number)) and number == F64(whole) {
+      succeeds and result == whole
+    }
   }
 
   number = @number(name)

@@ -7,8 +7,10 @@ import ./value { max_whole }
 const max_places = 15
 const max_steps = 1_000_000_000
 
+type Places = Int where 0 <= it <= max_places
+
 // The three are in units of the last decimal place, so -0.3 to 2 by 0.1 is -3 to 20 by 1.
-pub data Steps { low: Int, high: Int, step: Int, places: Int }
+pub data Steps { low: Int, high: Int, step: Int, places: Places }
 
 // Reads each number as the shortest decimal that prints it.
 pub fn Steps.stepped(name: Str, low: F64, high: F64, step: F64) -> Steps fails Problem {
@@ -43,12 +45,17 @@ pub fn Steps.whole(name: Str, low: Int, high: Int) -> Steps fails Problem {
 
 // Writes zeros after some digits. Returns none if that's too many for an Int.
 fn with_zeros(digits: Int, zeros: Size) -> Int? {
-  var number = digits
-  for _ in 0..zeros { number = try number.checked_mul(10) }
-  number
+  spec exact = digits * 10.power(zeros)
+  claim (result is not none) == (Int.min_value() <= exact <= Int.max_value())
+  claim if result is some(number) { number == exact }
+
+  if digits == 0 { return 0 }
+  digits.checked_mul(try 10.checked_pow(zeros))
 }
 
 fn Steps.check(self, name: Str) fails Problem {
+  claim succeeds == @are_valid()
+
   if @low >= @high { fail :bad_bounds(name) }
   if @step <= 0 { fail :bad_step(name) }
   if @low < -max_whole or @high > max_whole or @step > max_whole { fail :too_many_digits(name) }
@@ -59,6 +66,7 @@ fn Steps.check(self, name: Str) fails Problem {
 // How many numbers there are, counting both ends.
 pub fn Steps.count(self) -> Size {
   proved require @are_valid()
+  claim result >= 2 and @low + (result - 1) * @step == @high
 
   (@high - @low) / @step + 1
 }
@@ -67,6 +75,7 @@ pub fn Steps.count(self) -> Size {
 pub fn Steps.number_at(self, level: Int) -> F64 {
   proved require @are_valid() and 0 <= level < @count()
 
+  proof @level_is_in_range(level)
   F64(@low + level * @step) / @units_in_one()
 }
 
@@ -79,16 +88,16 @@ pub fn Steps.level_near(self, number: F64) -> Int? {
 }
 
 fn Steps.units_in_one(self) -> F64 {
-  proved require @are_valid()
+  claim 1.0 <= result <= 1e15
 
+  prove 1 <= 10.power(@places) <= 1_000_000_000_000_000 by { cases @places }
   F64(10.pow(@places))
 }
 
 // The claims are written in terms of these definitions, which are never compiled.
 
 pub spec fn Steps.are_valid(self) -> Bool {
-  0 <= @places <= 15
-    and -1_000_000_000_000_000 < @low < @high < 1_000_000_000_000_000
+  -1_000_000_000_000_000 < @low < @high < 1_000_000_000_000_000
     and 0 < @step < 1_000_000_000_000_000
     and (@high - @low) % @step == 0
     and (@high - @low) / @step <= 1_000_000_000
@@ -97,9 +106,11 @@ pub spec fn Steps.are_valid(self) -> Bool {
 pub spec fn by_ones(low: Int, high: Int) -> Steps { Steps { low, high, step: 1, places: 0 } }
 
 // The three numbers, written to the same number of decimal places. It's none if one of them isn't
-// finite, or is then too long for an Int.
+// finite, has over 15 places, or is then too long for an Int.
 pub spec fn written_as(low: F64, high: F64, step: F64) -> Steps? {
   places = max(places_in(low), max(places_in(high), places_in(step)))
+  if places > 15 { return none }
+
   Steps {
     low: try in_units(low, places),
     high: try in_units(high, places),
@@ -116,4 +127,26 @@ spec fn in_units(number: F64, places: Int) -> Int? {
   (digits, exponent) = try number.decimal_digits()
   units = digits * 10.power(exponent + places)
   if Int.min_value() <= units <= Int.max_value() { units } else { none }
+}
+
+proof fn Steps.level_is_in_range(self, level: Int) {
+  require @are_valid() and 0 <= level < @count()
+  claim @low <= @low + level * @step <= @high
+}
+
+// Fifteen digits survive the trip through a float, so no two levels share a number.
+pub proof fn Steps.number_leads_back(self, level: Int) {
+  require @are_valid() and 0 <= level < @count()
+  claim @level_near(@number_at(level)) == level and @number_at(level).is_finite()
+
+  @level_is_in_range(level)
+  units_survive(@low + level * @step, @units_in_one())
+}
+
+proof fn units_survive(units: Int, scale: F64) {
+  require -max_whole <= units <= max_whole and 1.0 <= scale <= 1e15
+  claim (F64(units) / scale * scale).round().to_int() == units
+  claim (F64(units) / scale).is_finite()
+
+  prove (F64(units) / scale * scale - F64(units)).abs() <= 0.3
 }
