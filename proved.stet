@@ -5,11 +5,14 @@ import random { Rng }
 import ./axis { is_wide_enough }
 import ./categories { uses_of }
 import ./hypercube { Parameter, Plan, Run, Value }
-import ./parameter { are_valid }
+import ./levels { Levels }
+import ./parameter { are_valid, levels_of }
 import ./slices
 import ./spacing { distance_between, runs_are_apart }
+import ./spread
+import ./steps { written_as }
 
-// Every slice of every numeric or logarithmic parameter holds exactly one run. Like the next law,
+// Every slice of every numeric or logarithmic parameter holds exactly one run. Like the next laws,
 // this is about any plan, whether it's new, doubled or rebuilt.
 pub proof fn each_slice_holds_one_run(plan: Plan, parameters: [Parameter], at: Size) {
   require plan.is_for(parameters) and at < parameters.size
@@ -58,6 +61,102 @@ pub proof fn categories_are_level(plan: Plan, parameters: [Parameter], at: Size)
     plan.runs().count(run => chooses(run, parameter.name, name))
       == uses_of(name, plan.values_at(at))
   }
+}
+
+// The next four laws speak of levels, which each stepped, whole or listed parameter of a plan has.
+pub proof fn these_kinds_have_levels(plan: Plan, parameters: [Parameter], at: Size) {
+  require plan.is_for(parameters) and at < parameters.size
+  claim if parameters[at].domain is :stepped(_, _, _) | :whole(_, _) | :listed(_) {
+    levels_of(parameters[at]) is some(levels) and levels.are_valid()
+  }
+}
+
+// The levels are the numbers that were declared, and none that's counted off in steps is -0.
+pub proof fn levels_are_as_declared(parameter: Parameter, levels: Levels) {
+  require identical(levels_of(parameter), levels) and levels.are_valid()
+  claim match parameter.domain {
+    :stepped(low, high, step) => written_as(low, high, step) is some(steps)
+      and counts_off(levels, steps.low, steps.high, steps.step, 10.power(steps.places))
+    :whole(low, high) => counts_off(levels, low, high, 1, 1)
+    :listed(numbers) => levels.count() == numbers.size
+      and every k, number in numbers { identical(levels.number_at(k), number) }
+    :numeric(_, _) | :logarithmic(_, _) | :categorical(_) => false
+  }
+}
+
+// Every run has exactly one of the levels. Each is used q times, and r of them once more, of which
+// each of the r groups has exactly one. There are no slices.
+pub proof fn levels_are_covered(plan: Plan, parameters: [Parameter], at: Size, levels: Levels) {
+  require plan.is_for(parameters) and at < parameters.size
+  require identical(levels_of(parameters[at]), levels) and levels.are_valid()
+
+  spec name = parameters[at].name
+  spec runs = plan.runs()
+  spec q = plan.run_count / levels.count()
+  spec r = plan.run_count % levels.count()
+  claim every run in runs {
+    any k in 0..levels.count() { takes(run, name, levels, k) }
+  }
+
+  claim every k in 0..levels.count() { q <= level_uses(runs, name, levels, k) <= q + Int(r > 0) }
+
+  claim every group in 0..r {
+    range_list(0, levels.count())
+        .count(k => k * r / levels.count() == group and level_uses(runs, name, levels, k) == q + 1)
+      == 1
+  }
+
+  claim plan.slice_edges(name) is none
+
+  spec values = plan.values_at(at)
+  spec picks = levels.levels_in(values)
+  prove levels.are_covered_by(values) and picks.size == plan.run_count
+  prove every index, run in runs { identical(run.values.get(name), values.get(index)) }
+  prove every index, run in runs {
+    0 <= picks[index] < levels.count() and takes(run, name, levels, picks[index])
+  }
+
+  prove every k in 0..levels.count() {
+    level_uses(runs, name, levels, k) == spread.uses_of(k, picks)
+  } by {
+    uses_agree(runs, values, name, levels, k)
+  }
+
+  prove every group in 0..r {
+    range_list(0, levels.count())
+        .count(k => k * r / levels.count() == group and level_uses(runs, name, levels, k) == q + 1)
+      == 1
+  } by {
+    count_same(
+      range_list(0, levels.count()),
+      k => k * r / levels.count() == group and level_uses(runs, name, levels, k) == q + 1,
+      k => spread.group_for(levels.count(), r, k) == group and spread.uses_of(k, picks) > q,
+    )
+  }
+}
+
+// So no run goes to a repeat while one of the levels is still untried.
+pub proof fn no_level_is_neglected(plan: Plan, parameters: [Parameter], at: Size, levels: Levels) {
+  require plan.is_for(parameters) and at < parameters.size
+  require identical(levels_of(parameters[at]), levels) and levels.are_valid()
+
+  spec name = parameters[at].name
+  claim every k in 0..levels.count() {
+    (plan.run_count > levels.count() or level_uses(plan.runs(), name, levels, k) <= 1)
+      and (plan.run_count < levels.count() or level_uses(plan.runs(), name, levels, k) >= 1)
+  }
+
+  levels_are_covered(plan, parameters, at, levels)
+}
+
+// In the laws about distances, level k stands at k / (L - 1), which is from 0 to 1.
+pub proof fn levels_are_evenly_spaced(levels: Levels, k: Size) {
+  require levels.are_valid() and k < levels.count()
+
+  spec place = levels.place_of(:number(levels.number_at(k)))
+  claim place == F64(k) / F64(levels.count() - 1) and 0.0 <= place <= 1.0
+
+  levels.only_one_level_holds(k, :number(levels.number_at(k)))
 }
 
 // Doubling is only refused if a range is too narrow, and leaves each run with its number and its
@@ -225,6 +324,18 @@ proof fn counts_agree(runs: [Run], values: [Value], name: Text, low: F64, high: 
     == values.count(value => slices.is_between(value, low, high))
 }
 
+proof fn uses_agree(runs: [Run], values: [Value], name: Text, levels: Levels, k: Int) {
+  require runs.size == values.size and levels.are_valid() and 0 <= k < levels.count()
+  require every index, run in runs { identical(run.values.get(name), values.get(index)) }
+  claim level_uses(runs, name, levels, k) == spread.uses_of(k, levels.levels_in(values))
+
+  prove every index, run in runs {
+    takes(run, name, levels, k) == (levels.levels_in(values)[index] == k)
+  } by {
+    levels.only_one_level_holds(k, values[index])
+  }
+}
+
 // The closest two of these runs are at least as far apart as the closest two of the others.
 spec fn is_no_closer(parameters: [Parameter], runs: [Run], others: [Run]) -> Bool {
   every least: F64 {
@@ -245,4 +356,22 @@ spec fn is_between(run: Run, name: Text, low: F64, high: F64) -> Bool {
 
 spec fn chooses(run: Run, name: Text, category: Text) -> Bool {
   run.values.get(name) is some(:category(chosen)) and chosen == category
+}
+
+spec fn takes(run: Run, name: Text, levels: Levels, k: Int) -> Bool {
+  run.values.get(name) is some(value) and levels.holds(k, value)
+}
+
+spec fn level_uses(runs: [Run], name: Text, levels: Levels, k: Int) -> Int {
+  runs.count(run => takes(run, name, levels, k))
+}
+
+// The levels are low, low + step and so on up to high, where `one` of these units makes 1.
+spec fn counts_off(levels: Levels, low: Int, high: Int, step: Int, one: Int) -> Bool {
+  levels.are_valid()
+    and low + (levels.count() - 1) * step == high
+    and every k in 0..levels.count() {
+      identical(levels.number_at(k), F64(low + k * step) / F64(one))
+        and not identical(levels.number_at(k), -0.0)
+    }
 }

@@ -74,8 +74,11 @@ pub fn Steps.count(self) -> Size {
 // A float holds both sides of the division exactly, so it's only rounded once, as typing it is.
 pub fn Steps.number_at(self, level: Int) -> F64 {
   proved require @are_valid() and 0 <= level < @count()
+  claim identical(result, F64(@low + level * @step) / F64(10.power(@places)))
+  claim not identical(result, -0.0)
 
   proof @level_is_in_range(level)
+  proof units_survive(@low + level * @step, @units_in_one())
   F64(@low + level * @step) / @units_in_one()
 }
 
@@ -88,7 +91,7 @@ pub fn Steps.level_near(self, number: F64) -> Int? {
 }
 
 fn Steps.units_in_one(self) -> F64 {
-  claim 1.0 <= result <= 1e15
+  claim identical(result, F64(10.power(@places))) and 1.0 <= result <= 1e15
 
   prove 1 <= 10.power(@places) <= 1_000_000_000_000_000 by { cases @places }
   F64(10.pow(@places))
@@ -146,7 +149,8 @@ pub proof fn Steps.number_leads_back(self, level: Int) {
 proof fn units_survive(units: Int, scale: F64) {
   require -max_whole <= units <= max_whole and 1.0 <= scale <= 1e15
   claim (F64(units) / scale * scale).round().to_int() == units
-  claim (F64(units) / scale).is_finite()
+  claim (F64(units) / scale).is_finite() and not identical(F64(units) / scale, -0.0)
 
   prove (F64(units) / scale * scale - F64(units)).abs() <= 0.3
+  prove if units != 0 { (F64(units) / scale).abs() > 0.0 }
 }
