@@ -254,7 +254,6 @@ pub proof fn Plan.runs_form_a_plan(self, parameters: [Parameter]) {
   prove every at, parameter in parameters {
     are_sound(parameter, values_named(parameter.name, @runs()))
   } by {
-    prove identical(values_named(parameter.name, @runs()), @columns[at].values)
     @columns[at].axis.covering_is_sound(parameter, @columns[at].values)
   }
 }

@@ -65,9 +65,7 @@ pub fn Levels.draw_more(self, earlier: [Value], edit rng: Rng) -> List<Value> {
   proved require @are_valid() and @are_covered_by(earlier)
   claim result.size == earlier.size and @are_covered_by(earlier + result)
 
-  added = @values_of(spread.draw_more(@count(), @picks_of(earlier) else never, edit rng))
-  prove @levels_in(earlier + added) == @levels_in(earlier) + @levels_in(added)
-  added
+  @values_of(spread.draw_more(@count(), @picks_of(earlier) else never, edit rng))
 }
 
 // Whether each value is one of the levels, and together they keep the coverage rule.
@@ -96,14 +94,7 @@ fn Levels.picks_of(self, values: [Value]) -> List<Int>? {
   claim if result is some(picks) { picks == @levels_in(values) }
 
   var picks = List<Int>()
-  for done, value in values {
-    invariant picks.size == done
-    invariant every at, pick in picks { pick == @level_of(values[at]) and pick >= 0 }
-
-    prove @levels_in(values)[done] == @level_of(value)
-    picks.push(try @find(value))
-  }
-
+  for value in values { picks.push(try @find(value)) }
   picks
 }
 
@@ -152,17 +143,12 @@ pub proof fn Levels.only_one_level_holds(self, level: Int, value: Value) {
   require @are_valid() and 0 <= level < @count()
   claim @holds(level, value) == (@level_of(value) == level)
 
-  if self is :steps(steps) and @holds(level, value) {
-    steps.number_leads_back(level)
-    steps.number_leads_back(@level_of(value))
-  }
+  if self is :steps(steps) and @holds(level, value) { steps.number_leads_back(level) }
 }
 
 pub proof fn Levels.swapping_keeps_cover(self, values: [Value], a: Int, b: Int) {
   require @are_covered_by(values) and 0 <= a < values.size and 0 <= b < values.size
   claim @are_covered_by(values.swapped(a, b))
-
-  prove @levels_in(values.swapped(a, b)) == @levels_in(values).swapped(a, b)
 
   spread.order_is_ignored(@count(), @levels_in(values), @levels_in(values).swapped(a, b))
 }

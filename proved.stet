@@ -111,7 +111,6 @@ pub proof fn levels_are_covered(plan: Plan, parameters: [Parameter], at: Size, l
   spec values = plan.values_at(at)
   spec picks = levels.levels_in(values)
   prove levels.are_covered_by(values) and picks.size == plan.run_count
-  prove every index, run in runs { identical(run.values.get(name), values.get(index)) }
   prove every index, run in runs {
     0 <= picks[index] < levels.count() and takes(run, name, levels, picks[index])
   }

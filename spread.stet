@@ -31,6 +31,8 @@ pub fn draw_more(level_count: Size, earlier: [Int], edit rng: Rng) -> List<Int> 
   claim result.size == earlier.size and is_even(level_count, earlier + result)
 
   proof few_picks_are_spares(level_count, earlier)
+
+  // This is why topping up never has to take a run away from a level.
   proof doubling_leaves_room(level_count, earlier)
   var picks = if 2 * earlier.size < level_count {
     draw_other_halves(level_count, earlier, edit rng)
@@ -38,7 +40,6 @@ pub fn draw_more(level_count: Size, earlier: [Int], edit rng: Rng) -> List<Int> 
     top_up(level_count, earlier, 2 * earlier.size, edit rng)
   }
 
-  proof few_picks_are_spares(level_count, earlier + picks)
   spec in_order = picks
   rng.shuffle(edit picks)
   proof order_is_ignored(level_count, earlier + in_order, earlier + picks)
@@ -61,7 +62,6 @@ pub fn accepts(level_count: Size, picks: [Int]) -> Bool {
     invariant are_levels(level, spares)
     invariant every done in 0..level { uses_of(done, picks) == share + uses_of(done, spares) }
 
-    prove uses_of(level, spares) == 0
     if total == share + 1 { spares.push(level) } else if total != share { return false }
   }
 
@@ -90,14 +90,7 @@ fn tally_of(count: Size, picks: [Int]) -> List<Int> {
   claim result.size == count and every level in 0..count { result[level] == uses_of(level, picks) }
 
   var tally = List.filled(count, 0)
-  for done, pick in picks {
-    invariant tally.size == count
-    invariant every level in 0..count { tally[level] == uses_of(level, picks[..done]) }
-    invariant every total in tally { total <= done }
-
-    tally[pick] += 1
-  }
-
+  for pick in picks { tally[pick] += 1 }
   tally
 }
 
@@ -130,7 +123,6 @@ fn draw_other_halves(level_count: Size, earlier: [Int], edit rng: Rng) -> List<I
   half_count = 2 * earlier.size
   var picks = List<Int>()
   for done, level in earlier {
-    invariant picks.size == done and are_levels(level_count, picks)
     invariant every half in 0..half_count {
       group_uses(level_count, half_count, half, picks)
         == group_uses(level_count, half_count, other_half(half), earlier[..done])
@@ -335,7 +327,6 @@ proof fn few_picks_are_spares(level_count: Int, picks: [Int]) {
   }
 
   if picks.size < level_count and are_levels(level_count, picks) {
-    prove picks.size / level_count == 0 and picks.size % level_count == picks.size
     spares_decide(level_count, picks, picks)
   }
 }
@@ -347,9 +338,11 @@ proof fn doubling_leaves_room(level_count: Int, picks: [Int]) {
     every level in 0..level_count { uses_of(level, picks) <= 2 * picks.size / level_count }
   }
 
+  // An old count is at most the old share and one more.
   prove if 2 * picks.size >= level_count { picks.size / level_count < 2 * picks.size / level_count }
 }
 
+// With twice as many groups, each old one is cut in two and none of the old boundaries moves.
 proof fn halves_make_a_group(level_count: Int, group_count: Int, group: Int, picks: [Int]) {
   require group_count >= 0 and are_levels(level_count, picks)
   claim group_uses(level_count, 2 * group_count, 2 * group, picks)

@@ -77,7 +77,6 @@ pub fn Steps.number_at(self, level: Int) -> F64 {
   claim identical(result, F64(@low + level * @step) / F64(10.power(@places)))
   claim not identical(result, -0.0)
 
-  proof @level_is_in_range(level)
   proof units_survive(@low + level * @step, @units_in_one())
   F64(@low + level * @step) / @units_in_one()
 }
@@ -93,7 +92,6 @@ pub fn Steps.level_near(self, number: F64) -> Int? {
 fn Steps.units_in_one(self) -> F64 {
   claim identical(result, F64(10.power(@places))) and 1.0 <= result <= 1e15
 
-  prove 1 <= 10.power(@places) <= 1_000_000_000_000_000 by { cases @places }
   F64(10.pow(@places))
 }
 
@@ -132,17 +130,11 @@ spec fn in_units(number: F64, places: Int) -> Int? {
   if Int.min_value() <= units <= Int.max_value() { units } else { none }
 }
 
-proof fn Steps.level_is_in_range(self, level: Int) {
-  require @are_valid() and 0 <= level < @count()
-  claim @low <= @low + level * @step <= @high
-}
-
 // Fifteen digits survive the trip through a float, so no two levels share a number.
 pub proof fn Steps.number_leads_back(self, level: Int) {
   require @are_valid() and 0 <= level < @count()
   claim @level_near(@number_at(level)) == level and @number_at(level).is_finite()
 
-  @level_is_in_range(level)
   units_survive(@low + level * @step, @units_in_one())
 }
 
