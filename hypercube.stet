@@ -113,8 +113,9 @@ pub fn Plan.from_runs(parameters: [Parameter], runs: [Run]) -> Plan fails Proble
 }
 
 // Returns a plan with twice the runs, which starts with this plan's, unchanged and in the same
-// order. Each slice is cut in two, and the new runs take the halves that were left empty. They
-// swap values only with each other, to get away from all the runs, old and new.
+// order. Each slice is cut in two, and the new runs take the halves that were left empty. Other
+// kinds of parameter stay evenly used. The new runs swap values only with each other, to get away
+// from all the runs, old and new.
 pub fn Plan.doubled(self, edit rng: Rng, tries: Size = default_tries) -> Plan fails Problem
     uses nothing {
   claim never panics except [position_in]
@@ -165,7 +166,8 @@ pub fn Plan.slice_edges(self, name: Str) -> List<F64>? {
 }
 
 // Returns the distance between the two closest runs, or none if there's only one run. Larger is
-// better. Each range counts as 0 to 1 on its own scale, and different categories are 1 apart. This
+// better, and 0 shows that a trial is repeated. Each range counts as 0 to 1 on its own scale, steps
+// and listed numbers are evenly spaced from 0 to 1, and different categories are 1 apart. This
 // compares every pair of runs each time that it's called.
 pub fn Plan.spacing(self) -> F64? {
   claim never panics
