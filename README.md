@@ -40,7 +40,7 @@ fn main() {
 | `plan.doubled(edit rng, tries)` | Returns a plan with twice the runs, the old ones first. Only the new ones are swapped. |
 | `plan.runs()`, `plan.run(index)` | Return the settings. Read them with `run.number(name)` and `run.category(name)`, or from the Map `run.values`. |
 | `run.whole_number(name)` | Reads any parameter's number as an Int. It's refused if the number has a fraction or over 15 digits. |
-| `plan.spacing()` | The distance between the two closest runs, so larger is better. Each range counts as 0 to 1 on its own scale, and different categories are 1 apart. It's none for a single run. |
+| `plan.spacing()` | The Euclidean distance between the two closest runs, so larger is better. Each range counts as 0 to 1 on its own scale, and different categories are 1 apart. It's none for a single run. |
 | `plan.correlation()` | The largest absolute Pearson correlation between two parameters that aren't categorical, so smaller is better. It's none without two of those and three runs. |
 | `plan.slice_edges(name)` | Where a numeric or logarithmic parameter's slices begin and end. Each includes its lower edge and not its upper one. It's none for the other kinds. |
 | `Plan.from_runs(parameters, runs)` | Rebuilds a plan from saved runs, such as `json.encode(plan.runs())`. Save every digit, since rounding can move a value into the next slice. Saved runs carry over to later versions of the package, but a seed may not give the same plan there. |
