@@ -1,10 +1,10 @@
 # Notes
 
 ## Open questions about the spec
-- **Is a saved -0 "exactly" the value 0?** It's refused, since a rebuilt plan gives the same runs back, and a stepped or whole parameter must never give -0. A list that declares -0 gets -0, and refuses a saved 0. The alternative is to accept either zero and replace it with the declared one.
+- **Which slice is a rounded number in, when it lands on an edge?** The edges that `slice_edges` returns decide, as they do for saved runs, and they can be off in their last digit. Ten slices from 0 to 3 have an edge at 0.30000000000000004, so 0.29 may round to 0.3, while 0.31 becomes 0.4. The alternative is exact decimal edges, which would change which saved runs are accepted.
 
 ## Rules that must always hold
-1. Every slice of every numeric or logarithmic parameter holds exactly one of my runs, before and after doubling.
+1. Every slice of every numeric or logarithmic parameter holds exactly one of my runs, before and after doubling or rounding.
 2. No category is used more than once more often than another, before and after doubling.
 3. A swap never brings my closest pair of runs closer, whatever kinds of parameter I have.
 4. Doubling never moves or renumbers a run that I already have.
@@ -15,6 +15,8 @@
 9. Every call ends, and bad parameters or runs get a Problem and not a crash.
 10. A stepped, whole or listed parameter only gives me values that I declared, exactly as I'd type them: 0.3, never 0.30000000000000004, and a step that lands on zero is 0, never -0.
 11. Its values are used evenly and widely, in a new, doubled or rebuilt plan. With L values and n runs, let q and r be the quotient and remainder of n ÷ L. Every value is used q times, and r of them once more. Value k, counting from 0, is in group k × r ÷ L, rounded down, and each of the r groups has exactly one of those.
+12. A rounded number prints with no more significant digits than I asked for.
+13. Rounding again, to as many digits or more, changes nothing.
 
 ## Other rules that a user would notice
 - A value is drawn from anywhere in its slice, and not from the middle, which doubling would turn into an edge.
@@ -29,3 +31,7 @@
 - Doubling adds runs among the old ones, so it usually lowers the spacing score, and never raises it.
 - Only saved runs, and not seeds, are promised across versions.
 - Saved runs have to have exactly the declared parameters, in any order.
+- A saved -0 isn't the value 0 of a stepped, whole or listed parameter, and is refused. A list that declares -0 gets -0, and refuses a saved 0.
+- Rounding takes from 1 to 15 significant digits, and only changes numeric and logarithmic values whose shortest decimals have more. The runs keep their order.
+- A value rounds to the nearer of the two numbers on either side of it, and on a tie to the one further from zero. If that would leave its slice, it takes the other, because of rule 1. If both would, the whole request is refused.
+- Doubling a rounded plan adds runs that have all their digits. Its slices are half as wide, so rounding it may take more digits than before.
