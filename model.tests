@@ -95,6 +95,26 @@ pub fn is_spread(count: Int, picks: [Int]) -> Bool {
     and extras.map(k => k * r / count).sorted() == List.filled_by(r, group => group)
 }
 
+// The significant digits that a number prints with, and the power of ten that 0.DIGITS is scaled by.
+pub fn printed(number: F64) -> (Text, Int) {
+  text = number.abs().without_exponent()
+  (whole, decimals) = text.cut('.')
+  all = whole + (decimals else "")
+  zeros = all.bytes.find_where(byte => byte != '0') else all.size
+  (all.trim_chars("0"), whole.size - zeros)
+}
+
+// What a number may be rounded to, best first. One that's too large to type is left out.
+pub fn roundings(number: F64, digits: Int) -> List<F64> {
+  (figures, scale) = printed(number)
+  if figures.size <= digits { return [number] }
+
+  kept = figures[..digits].to_int() else panic("they're digits")
+  sign = if number < 0.0 { "-" } else { "" }
+  choices = if figures[digits] >= '5' { [kept + 1, kept] } else { [kept, kept + 1] }
+  choices.filter_map(choice => "{sign}{choice}e{scale - digits}".to_float())
+}
+
 fn distance(parameters: [Parameter], a: Run, b: Run) -> F64 {
   var total = 0.0
   for parameter in parameters {
