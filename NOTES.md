@@ -1,7 +1,7 @@
 # Notes
 
 ## Open questions about the spec
-- **Which slice is a rounded number in, when it lands on an edge?** The edges that `slice_edges` returns decide, as they do for saved runs, and they can be off in their last digit. Ten slices from 0 to 3 have an edge at 0.30000000000000004, so 0.29 may round to 0.3, while 0.31 becomes 0.4. The alternative is exact decimal edges, which would change which saved runs are accepted.
+- **Which slice is a rounded number in, when it lands on an edge?** The edges that `slice_edges` returns decide, as they do for saved runs, and they can be off in their last digit. Ten slices from 0 to 3 have an edge at 0.30000000000000004, so to two digits 0.299 becomes 0.3, and 0.301 becomes 0.31. The alternative is exact decimal edges, which would change which saved runs are accepted.
 
 ## Rules that must always hold
 1. Every slice of every numeric or logarithmic parameter holds exactly one of my runs, before and after doubling or rounding.

@@ -3,6 +3,7 @@
 
 import random { Rng }
 import ./axis { Axis, Position, are_sound, is_wide_enough }
+import ./decimals { Digits }
 import ./parameter { Parameter }
 import ./problem { Problem }
 import ./value { Value }
@@ -59,6 +60,13 @@ pub fn Column.doubled(self, edit rng: Rng) -> Column fails Problem {
   (axis, added) =
     @axis.doubled(@values, edit rng) else fail :too_narrow(@parameter.name, 2 * @values.size)
   Column.of(@parameter, axis, @values + added)
+}
+
+// Only numeric and logarithmic values are rounded.
+pub fn Column.rounded(self, digits: Digits) -> Column fails Problem {
+  :slices(slices) = @axis else return self
+  values = slices.round_all(@values, digits) else fail :cannot_round(@parameter.name, digits)
+  Column.of(@parameter, @axis, values)
 }
 
 // Exchanges two runs' values.

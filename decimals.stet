@@ -1,10 +1,8 @@
 // Cuts a number down to a few significant digits. The work is done on the digits that it prints as,
 // since arithmetic on the float would miss ties and leave stray digits.
 
-pub const max_digits = 15
-
-// A count of significant digits.
-pub type Digits = Int where 1 <= it <= max_digits
+// A count of significant digits, up to as many as a float is sure to keep.
+pub type Digits = Int where 1 <= it <= 15
 
 // Returns the two numbers of this many digits that lie on either side of a number. The nearer is
 // first, or on a tie the one further from zero. Returns none if the number has no more digits than

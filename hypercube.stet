@@ -9,6 +9,7 @@ import random { Rng }
 import ./axis { are_sound, is_wide_enough, position_in }
 import ./column { Column }
 import ./correlation
+import ./decimals { Digits }
 import ./parameter { are_valid, check_parameters }
 import ./problem
 import ./run { values_named }
@@ -137,6 +138,17 @@ fn Plan.extend(self, edit rng: Rng) -> Plan fails Problem {
   var columns = List<Column>()
   for column in @columns { columns.push(column.doubled(edit rng)) }
   Plan { run_count: 2 * @run_count, columns }
+}
+
+// Returns the same runs, with each numeric or logarithmic value rounded to this many significant
+// digits, from 1 to 15. A value goes to the nearer number on either side of it, or to the other if
+// that keeps it in its slice. It fails if a slice has no number that short.
+pub fn Plan.rounded(self, digits: Int) -> Plan fails Problem uses nothing {
+  allowed = Digits.of(digits) else fail :bad_digit_count(digits)
+
+  var columns = List<Column>()
+  for column in @columns { columns.push(column.rounded(allowed)) }
+  Plan { run_count: @run_count, columns }
 }
 
 pub fn Plan.runs(self) -> List<Run> {

@@ -95,7 +95,8 @@ pub fn is_spread(count: Int, picks: [Int]) -> Bool {
     and extras.map(k => k * r / count).sorted() == List.filled_by(r, group => group)
 }
 
-// The significant digits that a number prints with, and the power of ten that 0.DIGITS is scaled by.
+// The significant digits that a number prints with, and the power of ten that 0.DIGITS is scaled
+// by.
 pub fn printed(number: F64) -> (Text, Int) {
   text = number.abs().without_exponent()
   (whole, decimals) = text.cut('.')

@@ -24,6 +24,8 @@ pub type Problem =
   | no_number(Text)
   | no_category(Text)
   | not_whole(Text)
+  | bad_digit_count(Int)
+  | cannot_round(Text, Int)
 
 pub Problem is Shown {
   fn text(self) -> Text {
@@ -53,6 +55,9 @@ pub Problem is Shown {
       :no_number(name) => "the run has no number for {name}"
       :no_category(name) => "the run has no category for {name}"
       :not_whole(name) => "the run's number for {name} has a fraction or over 15 digits"
+      :bad_digit_count(digits) => "rounding takes from 1 to 15 significant digits, not {digits}"
+      :cannot_round(name, digits) =>
+        "{name} needs more digits, since one of its slices has no {digits}-digit number in it"
     }
   }
 }

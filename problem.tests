@@ -24,4 +24,6 @@ test printed {
   :no_number("alloy")                => "the run has no number for alloy"
   :no_category("rate")               => "the run has no category for rate"
   :not_whole("rate")                 => "the run's number for rate has a fraction or over 15 digits"
+  :bad_digit_count(16)               => "rounding takes from 1 to 15 significant digits, not 16"
+  :cannot_round("rate", 2)           => "rate needs more digits, since one of its slices has no 2-digit number in it"
 }

@@ -1,6 +1,7 @@
 // Cuts a numeric range into slices, and draws one number from each.
 
 import random { Rng }
+import ./decimals { Digits, either_side }
 import ./range { Range }
 import ./value { Value }
 
@@ -153,6 +154,26 @@ fn Slices.draw(self, slice: Size, edit rng: Rng) -> Value {
 
   // Rounding can push a number just out of its slice.
   :number(if @edges[slice] <= number < @edges[slice + 1] { number } else { @edges[slice] })
+}
+
+// Rounds each value within its own slice. Returns none if a slice has no number that short.
+pub fn Slices.round_all(self, values: [Value], digits: Digits) -> List<Value>? {
+  proved require @are_each_used_once(values)
+
+  var rounded = List<Value>()
+  for value in values { rounded.push(try @round(value, digits)) }
+  rounded
+}
+
+// The nearer number may be in the next slice, which has a run already, or outside the range.
+fn Slices.round(self, value: Value, digits: Digits) -> Value? {
+  proved require @spans(value)
+
+  (nearer, further) = either_side(value.as_number(), digits) else return value
+  slice = @find(value)
+  if @find(:number(nearer)) == slice { return Value.number(nearer) }
+  if @find(:number(further)) == slice { return Value.number(further) }
+  none
 }
 
 // The claims are written in terms of these definitions, which are never compiled.
