@@ -116,6 +116,18 @@ pub fn roundings(number: F64, digits: Int) -> List<F64> {
   choices.filter_map(choice => "{sign}{choice}e{scale - digits}".to_float())
 }
 
+// A parameter's numbers once they're rounded within these slices, or none if they can't be.
+pub fn rounded(numbers: [F64], edges: [F64], digits: Int) -> List<F64>? {
+  var results = List<F64>()
+  for number in numbers {
+    slice = edges.count(edge => edge <= number) - 1
+    choices = roundings(number, digits)
+    results.push(try choices.first_where(choice => edges[slice] <= choice < edges[slice + 1]))
+  }
+
+  results
+}
+
 fn distance(parameters: [Parameter], a: Run, b: Run) -> F64 {
   var total = 0.0
   for parameter in parameters {

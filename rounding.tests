@@ -2,7 +2,9 @@
 
 import json
 import random
+import ./decimals { Digits }
 import ./hypercube { Parameter, Plan, Run, Value }
+import ./model { Kind, RunCount }
 
 fn rebuilt(parameter: Parameter, numbers: [F64]) -> Plan {
   runs = numbers.map(x => Run { values: Map.of_pairs([(parameter.name, Value.number(x))]) })
@@ -127,4 +129,66 @@ test "the edges that a plan reports decide which slice a rounded number is in" {
   plan = rebuilt(parameter, [0.299, 0.301, 0.7, 1.0, 1.3, 1.6, 1.9, 2.2, 2.5, 2.8])
   expect plan.slice_edges("x")?.get(1) == 0.30000000000000004
   expect numbers_in(reloaded([parameter], plan.rounded(2)), "x")[..2] == [0.3, 0.31]
+}
+
+// Returns the rounded plan, or none if the model agrees that it has to be refused.
+fn checked_rounding(parameters: [Parameter], plan: Plan, digits: Digits) -> Plan? {
+  var expected = plan.runs()
+  for parameter in parameters {
+    name = parameter.name
+    edges = plan.slice_edges(name) else continue
+    numbers = model.rounded(numbers_in(plan, name), edges, digits) else {
+      expect plan.rounded(digits) fails :cannot_round(name, digits)
+      return none
+    }
+
+    for index, number in numbers { expected[index].values[name] = :number(number) }
+  }
+
+  short = plan.rounded(digits)
+  expect json.encode(short.runs()) == json.encode(expected)
+  for parameter in parameters.filter(parameter => plan.slice_edges(parameter.name) is not none) {
+    expect numbers_in(short, parameter.name).all(number => model.printed(number).0.size <= digits)
+  }
+
+  for more in digits..=15 { expect short.rounded(more).runs() == short.runs() }
+
+  // Loading checks that every parameter is still covered, and works the scores out afresh.
+  loaded = reloaded(parameters, short)
+  expect loaded.runs() == short.runs()
+  expect loaded.spacing() == short.spacing() and loaded.correlation() == short.correlation()
+  short
+}
+
+test "any plan is rounded as the model says, and again once it's doubled" (
+  first: Kind,
+  others: [Kind?; 4],
+  count: RunCount,
+  seed: Int,
+  digits: Digits,
+) {
+  set_time_limit(120s)
+  parameters = model.parameters_of(first, others)
+  var rng = random.new(seed)
+  plan = Plan.new(parameters, count, edit rng, tries: 5)
+  fewer = each(digits, 2)
+  short = checked_rounding(parameters, plan, fewer) else return
+  bigger = short.doubled(edit rng, tries: 5)
+  expect bigger.runs()[..count] == short.runs()
+  if checked_rounding(parameters, bigger, fewer) is some(again) {
+    expect again.runs()[..count] == short.runs()
+  }
+}
+
+test "so is a plan with any bounds" (a: F64, b: F64, count: RunCount, seed: Int, digits: Digits) {
+  set_time_limit(120s)
+  (low, high) = each((min(a, b), max(a, b)), (a, a + a.abs() * 1e-13), (5e-324, 1e-320))
+  parameters = [each(Parameter.numeric("x", low, high), Parameter.logarithmic("x", low, high))]
+  var rng = random.new(seed)
+  plan = Plan.new(parameters, count, edit rng, tries: 0) catch problem {
+    expect problem is :bad_bounds("x") | :not_positive("x") | :too_narrow("x", _)
+    return
+  }
+
+  _ = checked_rounding(parameters, plan, digits)
 }

@@ -1,4 +1,4 @@
-// Makes, doubles, rebuilds and scores plans that are far larger than the usual forty runs.
+// Makes, doubles, rebuilds, rounds and scores plans that are far larger than the usual forty runs.
 import hypercube { Parameter, Plan }
 import random
 
@@ -48,6 +48,13 @@ fn main() {
     if correlation > 0.02 {
       panic("so many random runs have a correlation of {correlation}")
     }
+  }
+
+  // Six digits leave a narrow slice only a few numbers, so many values can't take the nearer one.
+  mixed = mixed_parameters(5)
+  rounded = make_and_double(50_000, mixed, tries: 0).rounded(6)
+  if Plan.from_runs(mixed, rounded.runs()).rounded(6).runs() != rounded.runs() {
+    panic("rounding again moved a run")
   }
 
   // So many parameters give very large distances.
