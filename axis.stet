@@ -98,7 +98,7 @@ pub fn Axis.position_of(self, value: Value) -> Position {
   }
 }
 
-// This is the package's only panic. The prover can't follow a logarithm, so it's left to the tests.
+// The prover can't follow a logarithm, so this panic is left to the tests.
 pub fn position_in(range: Range, number: F64) -> Position {
   Position.of(range.fraction_of(number)) else panic("a number in a range has a position")
 }

@@ -6,6 +6,7 @@ import ./axis { Axis, Position, are_sound, is_wide_enough }
 import ./decimals { Digits }
 import ./parameter { Parameter }
 import ./problem { Problem }
+import ./slices { is_short }
 import ./value { Value }
 
 pub type Column {
@@ -64,6 +65,9 @@ pub fn Column.doubled(self, edit rng: Rng) -> Column fails Problem {
 
 // Only numeric and logarithmic values are rounded.
 pub fn Column.rounded(self, digits: Digits) -> Column fails Problem {
+  claim succeeds == @can_round(digits)
+  claim if succeeds { result.is_rounding_of(self, digits) }
+
   :slices(slices) = @axis else return self
   values = slices.round_all(@values, digits) else fail :cannot_round(@parameter.name, digits)
   Column.of(@parameter, @axis, values)
@@ -94,4 +98,26 @@ pub spec fn Column.keeps(self, earlier: Column, count: Int) -> Bool {
     and count <= @values.size
     and count <= earlier.values.size
     and every run in 0..count { identical(@values[run], earlier.values[run]) }
+}
+
+pub spec fn Column.can_round(self, digits: Digits) -> Bool {
+  if @axis is :slices(slices) {
+    @values.all(value => slices.rounding_of(value, digits) is not none)
+  } else {
+    true
+  }
+}
+
+pub spec fn Column.is_rounding_of(self, earlier: Column, digits: Digits) -> Bool {
+  identical(@parameter, earlier.parameter)
+    and identical(@axis, earlier.axis)
+    and @values.size == earlier.values.size
+    and every run, value in @values {
+      if @axis is :slices(slices) {
+        identical(slices.rounding_of(earlier.values[run], digits), value)
+          and is_short(value, digits)
+      } else {
+        identical(value, earlier.values[run])
+      }
+    }
 }

@@ -8,11 +8,22 @@ pub type Digits = Int where 1 <= it <= 15
 // first, or on a tie the one further from zero. Returns none if the number has no more digits than
 // that. Either may be infinite, if it's too large for a float.
 pub fn either_side(number: F64, digits: Digits) -> (F64, F64)? {
+  claim (result is none) == prints_within(number, digits)
+  claim if result is some((first, second)) {
+    identical(first, nearer(number, digits)) and identical(second, further(number, digits))
+  }
+
+  claim if result is some((first, second)) {
+    prints_within(first, digits) and prints_within(second, digits)
+  }
+
   (written, exponent) = try number.decimal_digits()
   spare = length_of(written.abs()) - digits
   if spare <= 0 { return none }
 
-  unit = 10.pow(spare)
+  prove 1 <= spare <= 16
+  prove 10.power(spare) <= 10_000_000_000_000_000 by { cases spare }
+  unit = 10.checked_pow(spare) else never
   kept = written.abs() / unit
   inner = typed(written.sign() * kept, exponent + spare, digits)
   outer = typed(written.sign() * (kept + 1), exponent + spare, digits)
@@ -20,22 +31,30 @@ pub fn either_side(number: F64, digits: Digits) -> (F64, F64)? {
 }
 
 // Whether the shortest decimal that prints a number has more significant digits than this.
-pub fn is_longer(number: F64, digits: Digits) -> Bool {
+fn is_longer(number: F64, digits: Digits) -> Bool {
+  claim result == not prints_within(number, digits)
+
   number.decimal_digits() is some((written, _)) and length_of(written.abs()) > digits
 }
 
 // Returns the float that typing units × 10^exponent gives. Nothing is claimed of how that prints,
 // so it's checked here.
 pub fn typed(units: Int, exponent: Int, digits: Digits) -> F64 {
+  claim identical(result, F64.from_decimal(units, exponent)) and prints_within(result, digits)
+
   number = F64.from_decimal(units, exponent)
   if is_longer(number, digits) { panic("a number prints with no more digits than were typed") }
   number
 }
 
 // How many digits a whole number has. Zero has none.
-fn length_of(whole: Int) -> Int {
+fn length_of(whole: Int) -> Size {
+  require whole < 100_000_000_000_000_000
+  claim result == digits_in(whole) and result <= 17
+
   var left = whole, length = 0
   while left > 0 {
+    invariant length + digits_in(left) == digits_in(whole)
     decreases left
 
     left /= 10
@@ -43,4 +62,39 @@ fn length_of(whole: Int) -> Int {
   }
 
   length
+}
+
+// The claims are written in terms of these definitions, which are never compiled.
+
+// The shortest decimal that prints the number has at most this many significant digits.
+pub spec fn prints_within(number: F64, digits: Int) -> Bool {
+  if number.decimal_digits() is some((written, _)) {
+    written.abs() < 10.power(digits)
+  } else {
+    true
+  }
+}
+
+// Adding half a unit and then cutting off the spare digits takes a tie away from zero.
+pub spec fn nearer(number: F64, digits: Digits) -> F64 { cut(number, digits, true) }
+
+pub spec fn further(number: F64, digits: Digits) -> F64 { cut(number, digits, false) }
+
+spec fn cut(number: F64, digits: Digits, is_nearer: Bool) -> F64 {
+  (written, exponent) = number.decimal_digits() else return number
+  spare = digits_in(written.abs()) - digits
+  if spare <= 0 { return number }
+
+  unit = 10.power(spare)
+  nearest = (written.abs() + unit / 2) / unit
+  other = if nearest * unit > written.abs() { nearest - 1 } else { nearest + 1 }
+  units = if is_nearer { nearest } else { other }
+  F64.from_decimal(if written < 0 { -units } else { units }, exponent + spare)
+}
+
+spec fn digits_in(whole: Int) -> Int {
+  claim result >= 0
+  claim every count in 0..=17 { (result <= count) == (whole < 10.power(count)) }
+
+  if whole <= 0 { 0 } else { digits_in(whole / 10) + 1 }
 }

@@ -9,7 +9,7 @@ import random { Rng }
 import ./axis { are_sound, is_wide_enough, position_in }
 import ./column { Column }
 import ./correlation
-import ./decimals { Digits }
+import ./decimals { Digits, typed }
 import ./parameter { are_valid, check_parameters }
 import ./problem
 import ./run { values_named }
@@ -144,6 +144,10 @@ fn Plan.extend(self, edit rng: Rng) -> Plan fails Problem {
 // digits, from 1 to 15. A value goes to the nearer number on either side of it, or to the other if
 // that keeps it in its slice. It fails if a slice has no number that short.
 pub fn Plan.rounded(self, digits: Int) -> Plan fails Problem uses nothing {
+  claim never panics except [position_in, typed]
+  claim succeeds == (1 <= digits <= 15 and @columns.all(column => column.can_round(digits)))
+  claim if succeeds { result.is_rounding_of(self, digits) }
+
   allowed = Digits.of(digits) else fail :bad_digit_count(digits)
 
   var columns = List<Column>()
@@ -259,6 +263,13 @@ pub spec fn Plan.is_for(self, parameters: [Parameter]) -> Bool {
 pub spec fn Plan.starts_with(self, earlier: Plan) -> Bool {
   @columns.size == earlier.columns.size
     and every i, column in @columns { column.keeps(earlier.columns[i], earlier.run_count) }
+}
+
+pub spec fn Plan.is_rounding_of(self, earlier: Plan, digits: Int) -> Bool {
+  1 <= digits <= 15
+    and @run_count == earlier.run_count
+    and @columns.size == earlier.columns.size
+    and every i, column in @columns { column.is_rounding_of(earlier.columns[i], digits) }
 }
 
 pub proof fn Plan.runs_form_a_plan(self, parameters: [Parameter]) {

@@ -4,16 +4,17 @@
 import random { Rng }
 import ./axis { is_wide_enough }
 import ./categories { uses_of }
+import ./decimals { Digits, prints_within }
 import ./hypercube { Parameter, Plan, Run, Value }
 import ./levels { Levels }
 import ./parameter { are_valid, levels_of }
-import ./slices
+import ./slices { rounded_within, share_a_slice }
 import ./spacing { distance_between, runs_are_apart }
 import ./spread
 import ./steps { written_as }
 
 // Every slice of every numeric or logarithmic parameter holds exactly one run. Like the next laws,
-// this is about any plan, whether it's new, doubled or rebuilt.
+// this is about any plan, whether it's new, doubled, rounded or rebuilt.
 pub proof fn each_slice_holds_one_run(plan: Plan, parameters: [Parameter], at: Size) {
   require plan.is_for(parameters) and at < parameters.size
 
@@ -200,6 +201,63 @@ pub fn rebuild(plan: Plan, parameters: [Parameter]) -> Plan {
   Plan.from_runs(parameters, plan.runs())
 }
 
+// Rounding is only refused for a bad count of digits, or if a value has nowhere to go in its slice.
+// It follows the rule for numeric and logarithmic values, and leaves the others alone.
+pub fn round(plan: Plan, parameters: [Parameter], digits: Int) -> Plan {
+  proved require plan.is_for(parameters)
+  claim succeeds
+    == (1 <= digits <= 15 and parameters.all(parameter => can_round(plan, parameter.name, digits)))
+  claim if succeeds {
+    result.is_for(parameters) and result.run_count == plan.run_count
+  }
+
+  claim if succeeds {
+    1 <= digits <= 15 and every index in 0..plan.run_count {
+      every parameter in parameters {
+        if parameter.domain is :numeric(_, _) | :logarithmic(_, _) {
+          plan.slice_edges(parameter.name) is some(edges)
+            and value_in(plan, index, parameter.name) is some(:number(before))
+            and value_in(result, index, parameter.name) is some(:number(after))
+            and identical(rounded_within(edges, before, digits), after)
+        } else {
+          identical(value_in(result, index, parameter.name), value_in(plan, index, parameter.name))
+        }
+      }
+    }
+  }
+
+  plan.rounded(digits)
+}
+
+// Whatever the rule says, no number is left too long, no run leaves its slice and no edge moves.
+pub fn rounding_does_no_harm(plan: Plan, parameters: [Parameter], at: Size, digits: Int) -> Plan {
+  proved require plan.is_for(parameters) and at < parameters.size
+
+  spec name = parameters[at].name
+  claim if succeeds { identical(result.slice_edges(name), plan.slice_edges(name)) }
+  claim if succeeds and parameters[at].domain is :numeric(_, _) | :logarithmic(_, _) {
+    every index in 0..plan.run_count {
+      plan.slice_edges(name) is some(edges)
+        and value_in(plan, index, name) is some(:number(before))
+        and value_in(result, index, name) is some(:number(after))
+        and prints_within(after, digits)
+        and share_a_slice(edges, before, after)
+    }
+  }
+
+  plan.rounded(digits)
+}
+
+// Rounding again, to as many digits or more, is never refused and changes nothing.
+pub fn round_twice(plan: Plan, digits: Digits, more: Digits) -> (Plan, Plan)? {
+  proved require digits <= more
+  claim succeeds
+  claim if succeeds and result is some((once, twice)) { identical(twice, once) }
+
+  once = plan.rounded(digits) catch _ { return none }
+  (once, once.rounded(more))
+}
+
 // The spacing is the distance between the closest two of the runs that a caller gets.
 pub proof fn spacing_is_the_closest_pair(plan: Plan, parameters: [Parameter]) {
   require plan.is_for(parameters)
@@ -346,6 +404,18 @@ spec fn is_no_closer(parameters: [Parameter], runs: [Run], others: [Run]) -> Boo
 spec fn closest_runs_are(parameters: [Parameter], runs: [Run], least: F64) -> Bool {
   runs_are_apart(parameters, runs, least) and any a in 0..runs.size {
     any b in 0..a { distance_between(parameters, runs[a], runs[b]) == least }
+  }
+}
+
+spec fn value_in(plan: Plan, index: Int, name: Text) -> Value? {
+  (try plan.runs().get(index)).values.get(name)
+}
+
+spec fn can_round(plan: Plan, name: Text, digits: Digits) -> Bool {
+  edges = plan.slice_edges(name) else return true
+  every index in 0..plan.run_count {
+    value_in(plan, index, name) is some(:number(number))
+      and rounded_within(edges, number, digits) is not none
   }
 }
 
