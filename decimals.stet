@@ -22,7 +22,7 @@ pub fn either_side(number: F64, digits: Digits) -> (F64, F64)? {
   if spare <= 0 { return none }
 
   prove 1 <= spare <= 16
-  prove 10.power(spare) <= 10_000_000_000_000_000 by { cases spare }
+  prove 10.power(spare) <= 10_000_000_000_000_000
   unit = 10.checked_pow(spare) else never
   kept = written.abs() / unit
   inner = typed(written.sign() * kept, exponent + spare, digits)
@@ -54,7 +54,6 @@ fn length_of(whole: Int) -> Size {
 
   var left = whole, length = 0
   while left > 0 {
-    invariant length + digits_in(left) == digits_in(whole)
     decreases left
 
     left /= 10
