@@ -38,12 +38,13 @@ fn main() {
 |-|-|
 | `Plan.new(parameters, run_count, edit rng, tries)` | Makes a plan. `tries` is how many pairs of runs it considers swapping. It's 20,000 if you leave it out, and 0 turns swapping off. |
 | `plan.doubled(edit rng, tries)` | Returns a plan with twice the runs, the old ones first. Only the new ones are swapped. |
+| `plan.rounded(digits)` | Returns the same runs, with numeric and logarithmic values rounded to from 1 to 15 significant digits. See Rounding, below. |
 | `plan.runs()`, `plan.run(index)` | Return the settings. Read them with `run.number(name)` and `run.category(name)`, or from the Map `run.values`. |
 | `run.whole_number(name)` | Reads any parameter's number as an Int. It's refused if the number has a fraction or over 15 digits. |
 | `plan.spacing()` | The Euclidean distance between the two closest runs, so larger is better. Each range counts as 0 to 1 on its own scale, and different categories are 1 apart. It's none for a single run. |
 | `plan.correlation()` | The largest absolute Pearson correlation between two parameters that aren't categorical, so smaller is better. It's none without two of those and three runs. |
 | `plan.slice_edges(name)` | Where a numeric or logarithmic parameter's slices begin and end. Each includes its lower edge and not its upper one. It's none for the other kinds. |
-| `Plan.from_runs(parameters, runs)` | Rebuilds a plan from saved runs, such as `json.encode(plan.runs())`. Save every digit, since rounding can move a value into the next slice. Saved runs carry over to later versions of the package, but a seed may not give the same plan there. |
+| `Plan.from_runs(parameters, runs)` | Rebuilds a plan from saved runs, such as `json.encode(plan.runs())`. Save every digit, since rounding by hand can move a value into the next slice. For short numbers, save a rounded plan. Saved runs carry over to later versions of the package, but a seed may not give the same plan there. |
 
 A call that's refused fails with a `Problem`, which prints as a sentence. demo/main.stet makes a plan, saves it and doubles it. To try it, run `stet run demo/main.stet`.
 
@@ -64,10 +65,26 @@ Forty runs of five parameters take about 20 ms, a thousand runs of ten about 1 s
 - For swaps and both scores, value k stands at k ÷ (L - 1), so listed numbers count as evenly spaced.
 - The values are saved as plain numbers. Saved runs are accepted just when each value is exactly one of the parameter's own and the rule holds. That tells -0 from 0.
 
-## What's proved
-The claims are in hypercube.stet, proved.stet and run.stet. `stet add` checks those that rule out panics, which takes about a minute.
+## Rounding
+Round a plan before you run its trials, so that its saved runs and its scores are those of the numbers that you type.
 
-**Any plan that you're given,** whether it's new, doubled or rebuilt:
+```stet
+plan = Plan.new(parameters, 40, edit rng).rounded(3)  // 0.05831825486702508 becomes 0.0583.
+bigger = plan.doubled(edit rng).rounded(3)  // This only changes the new runs.
+```
+
+The result is a plan like any other, with the same runs in the same order. Rounding takes no random numbers and makes no swaps, so the spacing can go down as well as up.
+
+- Only numeric and logarithmic values are rounded. The other kinds, and your bounds, stay as they are.
+- A value is read as the shortest decimal that prints it. If that's short enough, or it's zero, it stays.
+- Any other becomes the nearer of the two numbers of that many digits on either side of it, and on a tie the one further from zero. It's exactly the number that you'd get by typing it.
+- **A value never leaves its slice.** If the nearer number is outside, it takes the other. So in a slice from 600 up to 675, three digits make 674.9 into 674.
+- If both are outside, that slice has no number so short, and the call is refused. Ask for more digits. A doubled plan has narrower slices, so it may need more than the first did.
+
+## What's proved
+The claims are in hypercube.stet, proved.stet, run.stet and decimals.stet. `stet add` checks those that rule out panics, which takes about a minute.
+
+**Any plan that you're given,** whether it's new, doubled, rounded or rebuilt:
 - Every slice of every numeric or logarithmic parameter holds exactly one run. The slices are the ones that `slice_edges` returns, and they go from your low bound to your high one. That they're equally wide, or of equal ratio, is only tested.
 - Every numeric or logarithmic value is inside its range, and every category is one that you declared.
 - A parameter's category counts differ by at most one.
@@ -81,16 +98,24 @@ The claims are in hypercube.stet, proved.stet and run.stet. `stet add` checks th
 - Doubling never moves the closest pair further apart.
 - The last two also hold of the number that `spacing` returns.
 
+**Rounding.** These take a number's digits from Stet's `decimal_digits`, and make a float with its `from_decimal`. That those give the shortest printed decimal, and the float that you'd get by typing, is only tested.
+- A rounded plan has the same parameters, slice edges and number of runs. Each run keeps its place, and its stepped, whole, listed and categorical values.
+- Each numeric or logarithmic value follows the rules under Rounding, above, and stays in its own slice.
+- It has no more significant digits than you asked for. That's checked on every call, for each number that's changed, and the check would panic (see below).
+- Rounding again, to as many digits or more, up to 15, is never refused and changes nothing. This relies on the same check.
+
 **What's accepted.** A numeric or logarithmic range is *wide enough* if the edges that are computed for it all rise. That they do, when each slice has room for several floats, is only tested. The other kinds always are.
 - `Plan.new` succeeds just when the declarations are valid, there are from 1 to 2^48 - 1 runs, and every range is wide enough. Valid means one or more parameters with different names, finite bounds in order (and above zero, if logarithmic), at least one category with none repeated, and the limits in the table above.
 - `doubled` succeeds just when every range is wide enough for twice the runs.
-- `Plan.from_runs` succeeds just when the declarations are valid, there's at least one run, each has exactly those parameters, every range is wide enough, and the runs keep the first five rules above. So it accepts any plan's own runs, doubled or not, and gives the same runs back.
+- `rounded` succeeds just when you ask for 1 to 15 digits, and each numeric or logarithmic value is short enough already, or has one of its two numbers in its slice.
+- `Plan.from_runs` succeeds just when the declarations are valid, there's at least one run, each has exactly those parameters, every range is wide enough, and the runs keep the first five rules above. So it accepts any plan's own runs, even doubled or rounded, and gives the same runs back.
 - `run.whole_number` succeeds just when the run's number equals a whole number of at most 15 digits, and returns that one.
 
 **Every call ends, and no index or sum can fail.** That leaves out running out of memory, and these, which are checked at run time:
 - Passing a negative `tries` panics in your own code, since it isn't a `Size`.
 - `plan.run(index)` panics unless your index is from 0 to `run_count - 1`.
-- Making, doubling or rebuilding a plan would panic if working out how far through a numeric or logarithmic range a number is gave infinity or NaN (`position_in` in axis.stet). The tests try both ends of arbitrary ranges, and have never reached it.
+- Making, doubling, rounding or rebuilding a plan would panic if working out how far through a numeric or logarithmic range a number is gave infinity or NaN (`position_in` in axis.stet). The tests try both ends of arbitrary ranges, and have never reached it.
+- Rounding would panic if a number printed with more digits than it was typed with (`typed` in decimals.stet). The tests try arbitrary floats, and those around every power of two and of ten, and have never reached it.
 
 ## What's only tested
 Besides the parts that are named above:
