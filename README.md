@@ -82,33 +82,35 @@ The result is a plan like any other, with the same runs in the same order. Round
 - If both are outside, that slice has no number so short, and the call is refused. Ask for more digits. A doubled plan has narrower slices, so it may need more than the first did.
 
 ## What's proved
-The claims are in hypercube.stet, proved.stet, run.stet and decimals.stet. `stet add` checks those that rule out panics, which takes about a minute.
+The claims are in hypercube.stet, proved.stet, run.stet and decimals.stet. `stet add` checks those that rule out panics, which takes a minute or two.
+
+**A slice here is one that `slice_edges` returns.** The slices go from your low bound to your high one, but it's only tested that they're equally wide, or of equal ratio, and their edges can be off in the last digits. Four slices from 0.1 to 0.5 have an edge at 0.30000000000000004, so 0.3 counts as in the slice below the one that you'd expect. Rounded and hand-typed numbers often land on an edge. So a rounded plan may not fill the slices that you'd work out by hand, and rounding or loading may be refused where those would allow it.
 
 **Any plan that you're given,** whether it's new, doubled, rounded or rebuilt:
-- Every slice of every numeric or logarithmic parameter holds exactly one run. The slices are the ones that `slice_edges` returns, and they go from your low bound to your high one. That they're equally wide, or of equal ratio, is only tested.
+- Every slice of every numeric or logarithmic parameter holds exactly one run.
 - Every numeric or logarithmic value is inside its range, and every category is one that you declared.
 - A parameter's category counts differ by at most one.
 - A stepped, whole or listed parameter keeps the coverage rule, and has no slice edges. So no value repeats while another is unused.
-- Each of its values is exactly one of its own. For a list, that's a number that you listed. For the others it's low + k × step, worked out exactly in units of the last decimal place and then divided by a power of ten, and it's never -0. That Stet reads your three floats as their shortest decimals, and that the division gives the float that you'd get by typing, is only tested.
+- A listed parameter's value is exactly a number that you listed. A stepped or whole one's is low + k × step, worked out exactly in units of the last decimal place and then divided by a power of ten, and it's never -0. That Stet reads your three floats as their shortest decimals, and that the division gives the float that you'd get by typing, is only tested.
 - A doubled plan has twice the runs, and the earlier ones keep their places and their values.
 
 **The closest pair.** These measure the runs that you get back, in ordinary 64-bit floats, so another formula for a distance can differ in its last digits. Where a number stands in a numeric or logarithmic range is only tested. It's proved that value k of a stepped, whole or listed parameter stands at k ÷ (L - 1), and that this is from 0 to 1.
 - `spacing` is the distance between the closest two runs, and is none just when there's one run.
 - `Plan.new` and `doubled` never give a closer pair than the same call would with `tries: 0`. Inside the search, no single try brings the closest pair closer either (search.stet). That swaps do any good is only tested.
 - Doubling never moves the closest pair further apart.
-- The last two also hold of the number that `spacing` returns.
+- So swapping never lowers the number that `spacing` returns, and doubling never raises it.
 
 **Rounding.** These take a number's digits from Stet's `decimal_digits`, and make a float with its `from_decimal`. That those give the shortest printed decimal, and the float that you'd get by typing, is only tested.
 - A rounded plan has the same parameters, slice edges and number of runs. Each run keeps its place, and its stepped, whole, listed and categorical values.
 - Each numeric or logarithmic value follows the rules under Rounding, above, and stays in its own slice.
-- It has no more significant digits than you asked for. That's checked on every call, for each number that's changed, and the check would panic (see below).
+- Each of those values has no more significant digits than you asked for. That's checked on every call, for each number that's changed, and the check would panic (see below).
 - Rounding again, to as many digits or more, up to 15, is never refused and changes nothing. This relies on the same check.
 
 **What's accepted.** A numeric or logarithmic range is *wide enough* if the edges that are computed for it all rise. That they do, when each slice has room for several floats, is only tested. The other kinds always are.
 - `Plan.new` succeeds just when the declarations are valid, there are from 1 to 2^48 - 1 runs, and every range is wide enough. Valid means one or more parameters with different names, finite bounds in order (and above zero, if logarithmic), at least one category with none repeated, and the limits in the table above.
 - `doubled` succeeds just when every range is wide enough for twice the runs.
 - `rounded` succeeds just when you ask for 1 to 15 digits, and each numeric or logarithmic value is short enough already, or has one of its two numbers in its slice.
-- `Plan.from_runs` succeeds just when the declarations are valid, there's at least one run, each has exactly those parameters, every range is wide enough, and the runs keep the first five rules above. So it accepts any plan's own runs, even doubled or rounded, and gives the same runs back.
+- `Plan.from_runs` succeeds just when the declarations are valid, there's at least one run, each has exactly those parameters, every range is wide enough, and the runs keep the rules on slices, categories and values under "Any plan that you're given". So it accepts any plan's own runs, even doubled or rounded, and gives the same runs back.
 - `run.whole_number` succeeds just when the run's number equals a whole number of at most 15 digits, and returns that one.
 
 **Every call ends, and no index or sum can fail.** That leaves out running out of memory, and these, which are checked at run time:
@@ -120,7 +122,7 @@ The claims are in hypercube.stet, proved.stet, run.stet and decimals.stet. `stet
 ## What's only tested
 Besides the parts that are named above:
 - The correlation. The tests compare it and the spacing with a plain model (model.tests).
-- That a number can be anywhere in its slice or its group, and that before any swap, parameters don't move in step and new runs don't sit beside old ones (randomness.tests and spread.tests).
+- That a number can be anywhere in its slice or its group, and that before any swap, parameters don't move in step and new runs don't sit beside old ones (randomness.tests and spread.tests). That takes fresh random numbers: if you double with the seed that made the plan, the new runs can copy the old ones' stepped, whole or listed values until swaps part them.
 - That a spacing of 0 shows a repeated trial.
 - That a billion steps cost no more than a few (test/large.stet).
 - That the search spreads the runs well. It doesn't promise the best possible plan, and it can raise the correlation.
