@@ -1,0 +1,102 @@
+// Runs that were saved while the edges were worked out in floats. Users keep these between versions
+// of the package.
+
+import json
+import random
+import ./hypercube { Parameter, Plan, Run, Value }
+import ./model { RunCount }
+
+fn rebuilt(parameter: Parameter, numbers: [F64]) -> Plan {
+  runs = numbers.map(x => Run { values: Map.of_pairs([(parameter.name, Value.number(x))]) })
+  Plan.from_runs([parameter], runs)
+}
+
+fn reloaded(parameters: [Parameter], plan: Plan) -> Plan {
+  Plan.from_runs(parameters, json.decode<List<Run>>(json.encode(plan.runs())))
+}
+
+fn numbers_in(plan: Plan, name: Str) -> List<F64> { plan.runs().map(run => run.number(name)) }
+
+fn gap() -> Parameter { Parameter.numeric("gap", 0.1, 0.5) }
+
+// A copy of the formulas that those versions had. It must never follow a change to the package.
+fn legacy_edges(parameter: Parameter, count: Int) -> List<F64> {
+  :numeric(low, high) | :logarithmic(low, high) = parameter.domain else panic("it's a range")
+  is_linear = parameter.domain is :numeric(_, _)
+  List.filled_by(count + 1, index => {
+    share = F64(index) / F64(count)
+    if index == 0 { return low }
+    if index == count { return high }
+    if is_linear and (high - low).is_finite() { return low + (high - low) * share }
+    if is_linear { return low * (1.0 - share) + high * share }
+    if (high / low).is_finite() { return low * (high / low).pow(share) }
+    low.pow(1.0 - share) * high.pow(share)
+  })
+}
+
+// Whether there's a number in each slice.
+fn fill(edges: [F64], numbers: [F64]) -> Bool {
+  every i in 0..numbers.size {
+    numbers.count(number => edges[i] <= number < edges[i + 1]) == 1
+  }
+}
+
+test "numbers anywhere in the legacy slices of any range still load" (
+  a: F64,
+  b: F64,
+  count: RunCount,
+  seed: Int,
+) {
+  var rng = random.new(seed)
+  tenths = (F64(rng.between(-5, 20)) / 10.0, F64(rng.between(21, 50)) / 10.0)
+  narrow = (a, a + a.abs() * F64.epsilon() * F64(count))
+  (low, high) = each((min(a, b), max(a, b)), tenths, narrow, (1.0, 1e12), (5e-324, a.abs()))
+  if not (-F64.infinity() < low < high < F64.infinity()) { return }
+
+  is_linear = low <= 0.0 or each(true, false)
+  parameter = if is_linear {
+    Parameter.numeric("x", low, high)
+  } else {
+    Parameter.logarithmic("x", low, high)
+  }
+
+  // The ends of a slice are where two sets of edges can disagree.
+  edges = legacy_edges(parameter, count)
+  numbers = List.filled_by(count, i => {
+    if rng.chance(0.5) { edges[i] } else { edges[i + 1].nextafter(edges[i]) }
+  })
+
+  if not fill(edges, numbers) { return }  // Those versions refused the range as too narrow.
+
+  plan = rebuilt(parameter, numbers)
+  expect numbers_in(plan, "x").map(x => x.bits()) == numbers.map(x => x.bits())
+}
+
+test "saved rates that only fill the legacy slices still load" {
+  rates: List<F64> = [10.0, 20.0, 200.0, 3000.0, 20_000.0]
+  expect numbers_in(rebuilt(Parameter.logarithmic("rate", 1.0, 100_000.0), rates), "rate") == rates
+}
+
+test "saved gaps that fill neither set of slices are still refused" {
+  expect rebuilt(gap(), [0.15, 0.31, 0.35, 0.45]) fails :not_covered("gap")
+}
+
+fn gap_and_depth() -> List<Parameter> { [gap(), Parameter.numeric("depth", 0.0, 0.4)] }
+
+// The gaps 0.3 and 0.35 are only in different slices if the edge between them is above 0.3.
+fn four_saved_runs() -> Plan {
+  runs = [(0.15, 0.05), (0.3, 0.15), (0.35, 0.25), (0.45, 0.35)].map(((gap, depth)) => Run {
+    values: Map.of_pairs([("gap", Value.number(gap)), ("depth", Value.number(depth))]),
+  })
+
+  Plan.from_runs(gap_and_depth(), runs)
+}
+
+test "a plan that needs the legacy edges can be doubled, saved and loaded" (seed: Int) {
+  var rng = random.new(seed)
+  four = four_saved_runs()
+  eight = four.doubled(edit rng, tries: 30)
+  expect numbers_in(four, "gap") == [0.15, 0.3, 0.35, 0.45]
+  expect eight.run_count == 8 and eight.runs()[..4] == four.runs()
+  expect reloaded(gap_and_depth(), eight).runs() == eight.runs()
+}
