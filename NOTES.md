@@ -1,7 +1,7 @@
 # Notes
 
 ## Open questions about the spec
-- **Which slice is a rounded number in, when it lands on an edge?** The edges that `slice_edges` returns decide, as they do for saved runs, and they can be off in their last digit. Ten slices from 0 to 3 have an edge at 0.30000000000000004, so to two digits 0.299 becomes 0.3, and 0.301 becomes 0.31. The alternative is exact decimal edges, which would change which saved runs are accepted.
+None.
 
 ## Rules that must always hold
 1. Every slice of every numeric or logarithmic parameter holds exactly one of my runs, before and after doubling or rounding.
@@ -17,6 +17,8 @@
 11. Its values are used evenly and widely, in a new, doubled or rebuilt plan. With L values and n runs, let q and r be the quotient and remainder of n ÷ L. Every value is used q times, and r of them once more. Value k, counting from 0, is in group k × r ÷ L, rounded down, and each of the r groups has exactly one of those.
 12. A rounded number prints with no more significant digits than I asked for.
 13. Rounding again, to as many digits or more, changes nothing.
+14. An edge that I can type in 12 digits, between bounds that I can too, is exactly that number, unless my old saved runs need the legacy edges. Those are the ones that earlier versions worked out in floats.
+15. Saved runs that an earlier version loaded still load, unchanged.
 
 ## Other rules that a user would notice
 - A value is drawn from anywhere in its slice, and not from the middle, which doubling would turn into an edge.
@@ -30,6 +32,7 @@
 - A plan has at least one parameter and one run. Asking for 2^48 runs or more, which no list can hold, is refused. Below that, only memory and time limit how many.
 - Doubling adds runs among the old ones, so it usually lowers the spacing score, and never raises it.
 - Only saved runs, and not seeds, are promised across versions.
+- Saved runs don't say which edges they were made with, so each load decides again, for each parameter. Values that fill both sets of slices get the exact ones.
 - Saved runs have to have exactly the declared parameters, in any order.
 - A saved -0 isn't the value 0 of a stepped, whole or listed parameter, and is refused. A list that declares -0 gets -0, and refuses a saved 0.
 - Rounding takes from 1 to 15 significant digits, and only changes numeric and logarithmic values whose shortest decimals have more. The runs keep their order.

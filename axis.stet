@@ -2,6 +2,7 @@
 
 import random { Rng }
 import ./categories
+import ./edges { Edging }
 import ./levels { Levels }
 import ./parameter { Parameter, levels_of }
 import ./problem { Problem }
@@ -19,11 +20,12 @@ pub type Categories = List<Text> where 0 < it.size < 1 << 32
 // What a parameter's values have to cover.
 pub type Axis = slices(Slices) | categories(Categories) | levels(Levels)
 
-pub fn Axis.new(parameter: Parameter, run_count: Size) -> Axis fails Problem {
+pub fn Axis.new(parameter: Parameter, edging: Edging, run_count: Size) -> Axis fails Problem {
   require run_count >= 1
   proved require parameter.is_usable()
-  claim succeeds == is_wide_enough(parameter, run_count)
+  claim succeeds == is_wide_enough(parameter, edging, run_count)
   claim if succeeds { result.suits(parameter, run_count) }
+  claim if succeeds and result is :slices(slices) { slices.edging == edging }
 
   range = match parameter.domain {
     :numeric(low, high) => Range { scale: :linear, low, high }
@@ -35,7 +37,7 @@ pub fn Axis.new(parameter: Parameter, run_count: Size) -> Axis fails Problem {
     :listed(numbers) => return :levels(:listed(numbers))
   }
 
-  :slices(Slices.cut(range, run_count) else fail :too_narrow(parameter.name, run_count))
+  :slices(Slices.cut(range, edging, run_count) else fail :too_narrow(parameter.name, run_count))
 }
 
 // Returns a value for each run, in a random order.
@@ -55,9 +57,11 @@ pub fn Axis.draw(self, run_count: Size, edit rng: Rng) -> List<Value> {
 pub fn Axis.doubled(self, earlier: [Value], edit rng: Rng) -> (Axis, List<Value>)? {
   proved require @has_room_for(earlier.size) and @is_covered_by(earlier)
   claim (result is none)
-    == (self is :slices(slices) and not can_cut(slices.range, 2 * earlier.size))
+    == (self is :slices(slices) and not can_cut(slices.range, slices.edging, 2 * earlier.size))
   claim if result is some((axis, added)) {
-    added.size == earlier.size and axis.is_covered_by(earlier + added)
+    added.size == earlier.size
+      and axis.edging() == @edging()
+      and axis.is_covered_by(earlier + added)
   }
 
   match self {
@@ -131,6 +135,11 @@ pub spec fn Axis.place_of(self, value: Value) -> F64 {
   }
 }
 
+// An axis with no slices counts as exact.
+pub spec fn Axis.edging(self) -> Edging {
+  if self is :slices(slices) { slices.edging } else { :exact }
+}
+
 pub spec fn Axis.has_room_for(self, run_count: Int) -> Bool {
   match self {
     :slices(slices) => slices.count() == run_count
@@ -140,20 +149,27 @@ pub spec fn Axis.has_room_for(self, run_count: Int) -> Bool {
 }
 
 // The parameter's range, if it has one, has enough floats for this many slices.
-pub spec fn is_wide_enough(parameter: Parameter, run_count: Int) -> Bool {
-  if range_of(parameter) is some(range) { can_cut(range, run_count) } else { true }
+pub spec fn is_wide_enough(parameter: Parameter, edging: Edging, run_count: Int) -> Bool {
+  if range_of(parameter) is some(range) { can_cut(range, edging, run_count) } else { true }
 }
 
 // These could be a plan's values for the parameter.
 pub spec fn are_sound(parameter: Parameter, values: [Value]) -> Bool {
+  cover(parameter, :exact, values) or cover(parameter, :legacy, values)
+}
+
+// The values cover the parameter, when its range, if it has one, is cut with this edging.
+pub spec fn cover(parameter: Parameter, edging: Edging, values: [Value]) -> Bool {
   if parameter.domain is :categorical(names) { return categories.is_balanced(names, values) }
   if levels_of(parameter) is some(levels) { return levels.are_covered_by(values) }
-  range_of(parameter) is some(range) and can_cut(range, values.size) and fill(range, values)
+  range_of(parameter) is some(range)
+    and can_cut(range, edging, values.size)
+    and fill(range, edging, values)
 }
 
 pub proof fn Axis.covering_is_sound(self, parameter: Parameter, values: [Value]) {
   require @suits(parameter, values.size)
-  claim @is_covered_by(values) == are_sound(parameter, values)
+  claim @is_covered_by(values) == cover(parameter, @edging(), values)
 
   if self is :slices(slices) { slices.depend_only_on_range(values) }
 }

@@ -1,7 +1,7 @@
 import ./range { Scale }
 
 test "a number's position is how far through its range it is" {
-  axis = Axis.new(Parameter.numeric("x", 0.0, 4.0), 1)
+  axis = Axis.new(Parameter.numeric("x", 0.0, 4.0), :exact, 1)
   positions = [0.0, 4e-20, 0.4, 3.0].map(number => axis.position_of(:number(number)))
   expect positions == [0.0, 1e-20, 0.1, 0.75]
 }

@@ -2,8 +2,9 @@
 // slices, categories and levels are claimed of this type.
 
 import random { Rng }
-import ./axis { Axis, Position, are_sound, is_wide_enough }
+import ./axis { Axis, Position, are_sound, cover, is_wide_enough }
 import ./decimals { Digits }
+import ./edges { Edging }
 import ./parameter { Parameter }
 import ./problem { Problem }
 import ./slices { is_short }
@@ -23,16 +24,19 @@ pub type Column {
 pub fn Column.draw(parameter: Parameter, run_count: Size, edit rng: Rng) -> Column fails Problem {
   require run_count >= 1
   proved require parameter.is_usable()
-  claim succeeds == is_wide_enough(parameter, run_count)
+  claim succeeds == is_wide_enough(parameter, :exact, run_count)
   claim if succeeds {
     result.values.size == run_count and identical(result.parameter, parameter)
   }
 
-  axis = Axis.new(parameter, run_count)
+  claim if succeeds { result.axis.edging() == :exact }
+
+  axis = Axis.new(parameter, :exact, run_count)
   Column.of(parameter, axis, axis.draw(run_count, edit rng))
 }
 
-// Makes a column from values that the caller already has.
+// Makes a column from values that the caller already has. It only goes by the legacy edges if the
+// values need them.
 pub fn Column.restore(parameter: Parameter, take values: List<Value>) -> Column fails Problem {
   require values.size >= 1
   proved require parameter.is_usable()
@@ -41,19 +45,41 @@ pub fn Column.restore(parameter: Parameter, take values: List<Value>) -> Column 
     identical(result.values, old values) and identical(result.parameter, parameter)
   }
 
-  axis = Axis.new(parameter, values.size)
+  claim if succeeds {
+    (result.axis.edging() == :exact) == cover(parameter, :exact, old values)
+  }
+
+  axis = axis_for(parameter, :exact, values) catch problem {
+    axis_for(parameter, :legacy, values) catch _ { fail problem }
+  }
+
+  Column.of(parameter, axis, values)
+}
+
+// Fails unless the values cover the parameter.
+fn axis_for(parameter: Parameter, edging: Edging, values: [Value]) -> Axis fails Problem {
+  require values.size >= 1
+  proved require parameter.is_usable()
+  claim succeeds == cover(parameter, edging, values)
+  claim if succeeds {
+    result.suits(parameter, values.size) and result.is_covered_by(values)
+  }
+
+  claim if succeeds and result is :slices(slices) { slices.edging == edging }
+
+  axis = Axis.new(parameter, edging, values.size)
   proof axis.covering_is_sound(parameter, values)
   if not axis.accepts(values) {
     if axis is :levels(_) { fail :levels_not_covered(parameter.name) }
     fail :not_covered(parameter.name)
   }
 
-  Column.of(parameter, axis, values)
+  axis
 }
 
 // Returns a column that has this one's values, and then as many new ones.
 pub fn Column.doubled(self, edit rng: Rng) -> Column fails Problem {
-  claim succeeds == is_wide_enough(@parameter, 2 * @values.size)
+  claim succeeds == is_wide_enough(@parameter, @axis.edging(), 2 * @values.size)
   claim if succeeds {
     result.values.size == 2 * @values.size and result.keeps(self, @values.size)
   }
@@ -76,7 +102,8 @@ pub fn Column.rounded(self, digits: Digits) -> Column fails Problem {
 // Exchanges two runs' values.
 pub fn Column.swap(edit self, a: Size, b: Size) {
   require a < @values.size, b < @values.size
-  claim identical(@parameter, old @parameter) and identical(@values, (old @values).swapped(a, b))
+  claim identical(@parameter, old @parameter) and identical(@axis, old @axis)
+  claim identical(@values, (old @values).swapped(a, b))
   claim identical(@positions, (old @positions).swapped(a, b))
 
   proof if @axis is :levels(levels) { levels.swapping_keeps_cover(@values, a, b) }
@@ -91,10 +118,11 @@ fn Column.of(parameter: Parameter, take axis: Axis, take values: List<Value>) ->
   Column { parameter, axis, values, positions }
 }
 
-// This column is for the same parameter as an earlier one, and its first `count` runs haven't
-// moved.
+// This column has the same parameter and edging as an earlier one, and its first `count` runs
+// haven't moved.
 pub spec fn Column.keeps(self, earlier: Column, count: Int) -> Bool {
   identical(@parameter, earlier.parameter)
+    and @axis.edging() == earlier.axis.edging()
     and count <= @values.size
     and count <= earlier.values.size
     and every run in 0..count { identical(@values[run], earlier.values[run]) }

@@ -4,6 +4,16 @@
 // A count of significant digits, up to as many as a float is sure to keep.
 pub type Digits = Int where 1 <= it <= 15
 
+// The number digits × 10^exponent.
+pub data Written { digits: Int, exponent: Int }
+  where -100_000_000_000_000_000 < digits < 100_000_000_000_000_000 and -400 <= exponent <= 400
+
+// Returns the shortest decimal that prints a number, or none if it isn't finite.
+pub fn Written.of(number: F64) -> Written? {
+  (digits, exponent) = try number.decimal_digits()
+  Written { digits, exponent }
+}
+
 // Returns the two numbers of this many digits that lie on either side of a number. The nearer is
 // first, or on a tie the one further from zero. Returns none if the number has no more digits than
 // that. Either may be infinite, if it's too large for a float.

@@ -50,7 +50,7 @@ pub fn Plan.new(
   claim succeeds
     == (are_valid(parameters)
       and 1 <= run_count < 1 << 48
-      and parameters.all(parameter => is_wide_enough(parameter, run_count)))
+      and parameters.all(parameter => is_wide_enough(parameter, :exact, run_count)))
   claim if succeeds { result.run_count == run_count and result.is_for(parameters) }
   claim if succeeds {
     result.comes_from(as_drawn(parameters, run_count, old rng), tries)
@@ -83,7 +83,8 @@ fn Plan.improved(take self, fixed: Size, tries: Size, edit rng: Rng) -> Plan {
 }
 
 // Rebuilds a plan from its parameters and saved runs, so that it can be scored or doubled later. It
-// fails unless the runs cover every parameter as a new plan's would.
+// fails unless the runs cover every parameter as a new plan's would. If a parameter's values only
+// fill the slices that earlier versions cut, it goes by their edges.
 pub fn Plan.from_runs(parameters: [Parameter], runs: [Run]) -> Plan fails Problem {
   claim never panics except [position_in]
   claim succeeds == (are_valid(parameters) and form_a_plan(parameters, runs))
@@ -120,7 +121,9 @@ pub fn Plan.from_runs(parameters: [Parameter], runs: [Run]) -> Plan fails Proble
 pub fn Plan.doubled(self, edit rng: Rng, tries: Size = default_tries) -> Plan fails Problem
     uses nothing {
   claim never panics except [position_in]
-  claim succeeds == @columns.all(column => is_wide_enough(column.parameter, 2 * @run_count))
+  claim succeeds == @columns.all(
+    column => is_wide_enough(column.parameter, column.axis.edging(), 2 * @run_count)
+  )
   claim if succeeds {
     result.run_count == 2 * @run_count and result.starts_with(self)
   }
@@ -238,6 +241,10 @@ pub spec fn form_a_plan(parameters: [Parameter], runs: [Run]) -> Bool {
 
 pub spec fn Plan.values_at(self, at: Int) -> [Value] {
   if 0 <= at < @columns.size { @columns[at].values } else { [] }
+}
+
+pub spec fn Plan.has_legacy_edges_at(self, at: Int) -> Bool {
+  0 <= at < @columns.size and @columns[at].axis.edging() == :legacy
 }
 
 pub spec fn Plan.has_run(self, index: Int, run: Run) -> Bool {

@@ -41,7 +41,7 @@ fn fill(edges: [F64], numbers: [F64]) -> Bool {
   }
 }
 
-test "numbers anywhere in the legacy slices of any range still load" (
+test "numbers anywhere in the legacy slices of any range load, and only go by those if they must" (
   a: F64,
   b: F64,
   count: RunCount,
@@ -70,6 +70,10 @@ test "numbers anywhere in the legacy slices of any range still load" (
 
   plan = rebuilt(parameter, numbers)
   expect numbers_in(plan, "x").map(x => x.bits()) == numbers.map(x => x.bits())
+
+  exact = Plan.new([parameter], count, edit rng, tries: 0).slice_edges("x") catch _ { none }
+  needs_legacy = not (exact is some(right) and fill(right, numbers))
+  expect plan.slice_edges("x") == if needs_legacy { edges } else { exact }
 }
 
 test "saved rates that only fill the legacy slices still load" {
@@ -99,4 +103,21 @@ test "a plan that needs the legacy edges can be doubled, saved and loaded" (seed
   expect numbers_in(four, "gap") == [0.15, 0.3, 0.35, 0.45]
   expect eight.run_count == 8 and eight.runs()[..4] == four.runs()
   expect reloaded(gap_and_depth(), eight).runs() == eight.runs()
+}
+
+test "only the parameter that needs them has the legacy edges, even once doubled or rounded" {
+  var rng = random.new(1)
+  four = four_saved_runs()
+  expect four.slice_edges("gap") == [0.1, 0.2, 0.30000000000000004, 0.4, 0.5]
+  expect four.slice_edges("depth") == [0.0, 0.1, 0.2, 0.3, 0.4]
+
+  eight = four.doubled(edit rng)
+  plan = each(eight, eight.rounded(3), reloaded(gap_and_depth(), eight.rounded(3)))
+  expect plan.slice_edges("gap") == legacy_edges(gap(), 8)
+  expect plan.slice_edges("depth") == [0.0, 0.05, 0.1, 0.15, 0.2, 0.25, 0.3, 0.35, 0.4]
+}
+
+test "rounding keeps a value in its legacy slice" {
+  plan = rebuilt(gap(), [0.15, 0.3, 0.301, 0.45])
+  expect numbers_in(plan.rounded(2), "gap") == [0.15, 0.3, 0.31, 0.45]
 }

@@ -5,6 +5,7 @@ import random { Rng }
 import ./axis { is_wide_enough }
 import ./categories { uses_of }
 import ./decimals { Digits, prints_within }
+import ./edges { Edging }
 import ./hypercube { Parameter, Plan, Run, Value }
 import ./levels { Levels }
 import ./parameter { are_valid, levels_of }
@@ -163,7 +164,10 @@ pub proof fn levels_are_evenly_spaced(levels: Levels, k: Size) {
 // values.
 pub fn double(plan: Plan, parameters: [Parameter], edit rng: Rng, tries: Size) -> Plan {
   proved require plan.is_for(parameters)
-  claim succeeds == parameters.all(parameter => is_wide_enough(parameter, 2 * plan.run_count))
+  claim succeeds == every at, parameter in parameters {
+    is_wide_enough(parameter, edging_of(plan, at), 2 * plan.run_count)
+  }
+
   claim if succeeds {
     result.is_for(parameters) and result.run_count == 2 * plan.run_count
   }
@@ -405,6 +409,10 @@ spec fn closest_runs_are(parameters: [Parameter], runs: [Run], least: F64) -> Bo
   runs_are_apart(parameters, runs, least) and any a in 0..runs.size {
     any b in 0..a { distance_between(parameters, runs[a], runs[b]) == least }
   }
+}
+
+spec fn edging_of(plan: Plan, at: Int) -> Edging {
+  if plan.has_legacy_edges_at(at) { :legacy } else { :exact }
 }
 
 spec fn value_in(plan: Plan, index: Int, name: Text) -> Value? {

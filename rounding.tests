@@ -123,12 +123,11 @@ test "a slice with no number that short is refused" {
   expect rounded(narrow, [1.000_000_000_000_005], 15) fails :cannot_round("x", 15)
 }
 
-// NOTES.md has a question about this.
 test "the edges that a plan reports decide which slice a rounded number is in" {
   parameter = Parameter.numeric("x", 0.0, 3.0)
   plan = rebuilt(parameter, [0.299, 0.301, 0.7, 1.0, 1.3, 1.6, 1.9, 2.2, 2.5, 2.8])
-  expect plan.slice_edges("x")?.get(1) == 0.30000000000000004
-  expect numbers_in(reloaded([parameter], plan.rounded(2)), "x")[..2] == [0.3, 0.31]
+  expect plan.slice_edges("x")?.get(1) == 0.3
+  expect numbers_in(reloaded([parameter], plan.rounded(2)), "x")[..2] == [0.29, 0.3]
 }
 
 // Returns the rounded plan, or none if the model agrees that it has to be refused.

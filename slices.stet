@@ -2,46 +2,32 @@
 
 import random { Rng }
 import ./decimals { Digits, either_side, prints_within }
+import ./edges { Edging, Ruler, doubling_keeps_edge, edge }
 import ./range { Range }
 import ./value { Value }
 
 // Slice i has the numbers from edges[i] up to, but not including, edges[i + 1]. The edges are kept,
 // so that rounding can never leave a doubt about which slice a number is in.
-pub type Slices { pub readonly range: Range, pub readonly edges: List<F64> }
+pub type Slices {
+  pub readonly range: Range,
+  pub readonly edging: Edging,
+  pub readonly edges: List<F64>,
+}
   claim @edges.size >= 2 and is_rising(@edges)
   claim @edges[0] == @range.low and @edges[@edges.size - 1] == @range.high
-  claim every index, at in @edges { identical(at, edge(@range, index, @edges.size - 1)) }
+  claim every index, at in @edges { identical(at, edge(@range, @edging, index, @edges.size - 1)) }
 
 // Returns none if the range is so narrow that floats can't tell that many slices apart.
-pub fn Slices.cut(range: Range, count: Size) -> Slices? {
+pub fn Slices.cut(range: Range, edging: Edging, count: Size) -> Slices? {
   require count >= 1
-  claim (result is not none) == can_cut(range, count)
-  claim if result is some(slices) { slices.count() == count and identical(slices.range, range) }
-
-  edges = List.filled_by(count + 1, index => edge(range, index, count))
-  if rises(edges) { Slices { range, edges } } else { none }
-}
-
-fn edge(range: Range, index: Int, count: Int) -> F64 {
-  if index == 0 { return range.low }
-  if index == count { return range.high }
-  (top, bottom) = reduced(index, count)
-  range.number_at(F64(top) / F64(bottom))
-}
-
-// Cancels the twos in a fraction. Floats would give 2/6 and 1/3 the same value anyway, but this
-// lets the prover see that a doubled plan has the edges that a rebuilt one gets.
-fn reduced(index: Int, count: Int) -> (Int, Int) {
-  claim result == without_twos(index, count)
-
-  var top = index, bottom = count
-  while top > 0 and top % 2 == 0 and bottom % 2 == 0 {
-    decreases top
-
-    (top, bottom) = (top / 2, bottom / 2)
+  claim (result is not none) == can_cut(range, edging, count)
+  claim if result is some(slices) {
+    slices.count() == count and identical(slices.range, range) and slices.edging == edging
   }
 
-  (top, bottom)
+  ruler = Ruler.new(range, edging)
+  edges = List.filled_by(count + 1, index => ruler.edge(index, count))
+  if rises(edges) { Slices { range, edging, edges } } else { none }
 }
 
 pub fn rises(edges: [F64]) -> Bool {
@@ -59,20 +45,23 @@ pub fn Slices.count(self) -> Size { @edges.size - 1 }
 
 // Cuts each slice in two. Returns none if floats can't tell the halves apart.
 pub fn Slices.halved(self) -> Slices? {
-  claim (result is not none) == can_cut(@range, 2 * @count())
+  claim (result is not none) == can_cut(@range, @edging, 2 * @count())
   claim if result is some(halves) { halves.are_halves_of(self) }
 
   // The old edges are reused, so a number can only end up in one of its own slice's halves.
   count = 2 * @count()
+  ruler = Ruler.new(@range, @edging)
   edges = List.filled_by(count + 1, index => {
-    if index % 2 == 0 { @edges[index / 2] } else { edge(@range, index, count) }
+    if index % 2 == 0 { @edges[index / 2] } else { ruler.edge(index, count) }
   })
 
-  prove every index in 0..=count { identical(edges[index], edge(@range, index, count)) } by {
-    doubling_keeps_edge(@range, index / 2, @count())
+  prove every index in 0..=count {
+    identical(edges[index], edge(@range, @edging, index, count))
+  } by {
+    doubling_keeps_edge(@range, @edging, index / 2, @count())
   }
 
-  if rises(edges) { Slices { range: @range, edges } } else { none }
+  if rises(edges) { Slices { range: @range, edging: @edging, edges } } else { none }
 }
 
 // Returns the slice that holds a value, or none if it isn't a number in the range.
@@ -202,21 +191,22 @@ fn Slices.round(self, value: Value, digits: Digits) -> Value? {
 // The claims are written in terms of these definitions, which are never compiled.
 
 // The range has enough floats that each slice's edges differ.
-pub spec fn can_cut(range: Range, count: Int) -> Bool {
-  count <= 1 << 56
-    and every slice in 0..count { edge(range, slice, count) < edge(range, slice + 1, count) }
+pub spec fn can_cut(range: Range, edging: Edging, count: Int) -> Bool {
+  count <= 1 << 56 and every slice in 0..count {
+    edge(range, edging, slice, count) < edge(range, edging, slice + 1, count)
+  }
 }
 
 // Cutting the range into as many slices as there are values leaves one of them in each.
-pub spec fn fill(range: Range, values: [Value]) -> Bool {
+pub spec fn fill(range: Range, edging: Edging, values: [Value]) -> Bool {
   values.size <= 1 << 56
     and values.all(value => is_between(value, range.low, range.high))
     and every slice in 0..values.size {
       values.count(
         value => is_between(
           value,
-          edge(range, slice, values.size),
-          edge(range, slice + 1, values.size),
+          edge(range, edging, slice, values.size),
+          edge(range, edging, slice + 1, values.size),
         )
       ) == 1
     }
@@ -253,33 +243,21 @@ pub spec fn share_a_slice(edges: [F64], a: F64, b: F64) -> Bool {
   }
 }
 
-// The range and the count decide the edges, so it doesn't matter how a Slices was made.
+// The range, the edging and the count decide the edges, so it doesn't matter how a Slices was made.
 pub proof fn Slices.depend_only_on_range(self, values: [Value]) {
   require values.size == @count()
-  claim can_cut(@range, values.size) and @are_each_used_once(values) == fill(@range, values)
+  claim can_cut(@range, @edging, values.size)
+    and @are_each_used_once(values) == fill(@range, @edging, values)
 
   prove every slice in 0..values.size {
     @uses_of(slice, values) == values.count(
       value => is_between(
         value,
-        edge(@range, slice, values.size),
-        edge(@range, slice + 1, values.size),
+        edge(@range, @edging, slice, values.size),
+        edge(@range, @edging, slice + 1, values.size),
       )
     )
   }
-}
-
-spec fn without_twos(top: Int, bottom: Int) -> (Int, Int) {
-  if top > 0 and top % 2 == 0 and bottom % 2 == 0 {
-    without_twos(top / 2, bottom / 2)
-  } else {
-    (top, bottom)
-  }
-}
-
-proof fn doubling_keeps_edge(range: Range, index: Int, count: Int) {
-  require 0 <= index <= count <= 1 << 48
-  claim identical(edge(range, 2 * index, 2 * count), edge(range, index, count))
 }
 
 pub spec fn is_rising(edges: [F64]) -> Bool {
@@ -309,6 +287,7 @@ pub spec fn Slices.are_each_used_once(self, values: [Value]) -> Bool {
 
 pub spec fn Slices.are_halves_of(self, whole: Slices) -> Bool {
   identical(@range, whole.range)
+    and @edging == whole.edging
     and @edges.size == 2 * whole.edges.size - 1
     and every i in 0..whole.edges.size { @edges[2 * i] == whole.edges[i] }
 }

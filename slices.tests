@@ -2,7 +2,7 @@ import random
 import ./range { Scale }
 
 fn cut(low: F64, high: F64, count: Size) -> Slices? {
-  Slices.cut(Range { scale: :linear, low, high }, count)
+  Slices.cut(Range { scale: :linear, low, high }, :exact, count)
 }
 
 fn sorted_numbers(values: [Value]) -> List<F64> {
@@ -13,7 +13,7 @@ expect cut(10.0, 20.0, 4)?.edges == [10.0, 12.5, 15.0, 17.5, 20.0]
 
 test "logarithmic slices each span the same ratio" {
   range = Range { scale: :logarithmic, low: 0.001, high: 10.0 }
-  slices = Slices.cut(range, 4) else panic("the range is wide")
+  slices = Slices.cut(range, :exact, 4) else panic("the range is wide")
   for index, edge in [0.001, 0.01, 0.1, 1.0, 10.0] {
     expect (slices.edges[index] / edge - 1.0).abs() < 1e-14
   }
@@ -37,7 +37,8 @@ test "the slices of any range are equal on its scale" (a: F64, b: F64, extra: u8
 
   // Below the smallest normal float, an edge has fewer digits.
   if low > 0.0
-      and Slices.cut(Range { scale: :logarithmic, low, high }, count)?.edges is some(edges) {
+      and Slices.cut(Range { scale: :logarithmic, low, high }, :exact, count)?.edges
+        is some(edges) {
     width = (high.ln() - low.ln()) / F64(count)
     rounding = 1e-12 * max(1.0, F64.smallest_normal() / low)
     for slice in 0..count {
@@ -71,8 +72,9 @@ test "a slice has its lower edge, and not its upper one" {
 test "halving gives the same edges as cutting twice as many slices" (extra: u8) {
   range = Range { scale: each(Scale.all), low: 0.003, high: 71.0 }
   count = Int(extra) + 1
-  slices = Slices.cut(range, count) else panic("the range is wide")
-  expect slices.halved()?.edges == Slices.cut(range, 2 * count)?.edges
+  edging = each(Edging.all)
+  slices = Slices.cut(range, edging, count) else panic("the range is wide")
+  expect slices.halved()?.edges == Slices.cut(range, edging, 2 * count)?.edges
 }
 
 // The claims say that a range is refused just when two of its edges come out the same. This checks
@@ -84,5 +86,5 @@ test "a narrow range is cut if each slice has room" (size: F64, extra: u8) {
 
   high = low * (1.0 + 8.0 * F64.epsilon() * F64(count))
   expect cut(low, high, count) is not none and cut(-high, -low, count) is not none
-  expect Slices.cut(Range { scale: :logarithmic, low, high }, count) is not none
+  expect Slices.cut(Range { scale: :logarithmic, low, high }, :exact, count) is not none
 }
