@@ -43,7 +43,7 @@ fn main() {
 | `run.whole_number(name)` | Reads any parameter's number as an Int. It's refused if the number has a fraction or over 15 digits. |
 | `plan.spacing()` | The Euclidean distance between the two closest runs, so larger is better. Each range counts as 0 to 1 on its own scale, and different categories are 1 apart. It's none for a single run. |
 | `plan.correlation()` | The largest absolute Pearson correlation between two parameters that aren't categorical, so smaller is better. It's none without two of those and three runs. |
-| `plan.slice_edges(name)` | Where a numeric or logarithmic parameter's slices begin and end. Each includes its lower edge and not its upper one. It's none for the other kinds. |
+| `plan.slice_edges(name)` | Where a numeric or logarithmic parameter's slices begin and end. Each includes its lower edge and not its upper one. It's none for the other kinds. See Slices, below. |
 | `Plan.from_runs(parameters, runs)` | Rebuilds a plan from saved runs, such as `json.encode(plan.runs())`. Save every digit, since rounding by hand can move a value into the next slice. For short numbers, save a rounded plan. Saved runs carry over to later versions of the package, but a seed may not give the same plan there. |
 
 A call that's refused fails with a `Problem`, which prints as a sentence. demo/main.stet makes a plan, saves it and doubles it. To try it, run `stet run demo/main.stet`.
@@ -51,6 +51,14 @@ A call that's refused fails with a `Problem`, which prints as a sentence. demo/m
 A plan with no numeric or logarithmic parameter may repeat a trial, even while some combinations are unused. A spacing of 0 shows that it has.
 
 Forty runs of five parameters take about 20 ms, a thousand runs of ten about 1 s, and ten thousand about 15 s. Most of that is the tries. `spacing` compares every pair of runs, `correlation` compares every pair of parameters, and a categorical parameter costs runs × categories, so each takes seconds once those are in the tens of thousands.
+
+## Slices
+A numeric range's slices are equally wide, and a logarithmic one's have equal ratios. The bounds are read as the shortest decimals that print them.
+
+- **If the bounds and an edge each have at most 12 significant digits, that edge is exactly the number that you'd get by typing it.** Four slices from 0.1 to 0.5 meet at 0.2, 0.3 and 0.4, and five logarithmic ones from 1 to 100,000 at the powers of ten. An edge at zero is 0, and not -0.
+- Any other edge may be off in its last digits. A numeric one is the float nearest to its true value, or the next one. A logarithmic one is within a trillionth of its true value, or within 5e-324 if that's more.
+
+**Legacy edges.** Earlier versions worked the edges out in floats, so 0.3 above was 0.30000000000000004. If a parameter's saved values fill those slices and not the exact ones, as 0.15, 0.3, 0.35 and 0.45 do, they still load, unchanged. That parameter alone then goes by the legacy edges, which `slice_edges` returns, also once the plan is doubled or rounded.
 
 ## Stepped, whole and listed parameters
 | Declaration | Its values | Its limits |
@@ -84,7 +92,9 @@ The result is a plan like any other, with the same runs in the same order. Round
 ## What's proved
 The claims are in hypercube.stet, proved.stet, run.stet and decimals.stet. `stet add` checks those that rule out panics, which takes a minute or two.
 
-**A slice here is one that `slice_edges` returns.** The slices go from your low bound to your high one, but it's only tested that they're equally wide, or of equal ratio, and their edges can be off in the last digits. Four slices from 0.1 to 0.5 have an edge at 0.30000000000000004, so 0.3 counts as in the slice below the one that you'd expect. Rounded and hand-typed numbers often land on an edge. So a rounded plan may not fill the slices that you'd work out by hand, and rounding or loading may be refused where those would allow it.
+**A slice here is one that `slice_edges` returns.** The slices go from your low bound to your high one. That the edges between are the numbers given under Slices, above, is only tested. The tests compare them with exact arithmetic (edges.tests), and the legacy ones with a copy of the old formulas (legacy.tests).
+- A parameter's edges depend only on its range, the number of runs and whether it has the legacy edges.
+- A new plan never has the legacy edges. A loaded parameter has them just when its values don't fill the exact slices. Doubling and rounding don't change which it has.
 
 **Any plan that you're given,** whether it's new, doubled, rounded or rebuilt:
 - Every slice of every numeric or logarithmic parameter holds exactly one run.
@@ -108,9 +118,9 @@ The claims are in hypercube.stet, proved.stet, run.stet and decimals.stet. `stet
 
 **What's accepted.** A numeric or logarithmic range is *wide enough* if the edges that are computed for it all rise. That they do, when each slice has room for several floats, is only tested. The other kinds always are.
 - `Plan.new` succeeds just when the declarations are valid, there are from 1 to 2^48 - 1 runs, and every range is wide enough. Valid means one or more parameters with different names, finite bounds in order (and above zero, if logarithmic), at least one category with none repeated, and the limits in the table above.
-- `doubled` succeeds just when every range is wide enough for twice the runs.
+- `doubled` succeeds just when every range is wide enough for twice the runs, with the kind of edges that it has.
 - `rounded` succeeds just when you ask for 1 to 15 digits, and each numeric or logarithmic value is short enough already, or has one of its two numbers in its slice.
-- `Plan.from_runs` succeeds just when the declarations are valid, there's at least one run, each has exactly those parameters, every range is wide enough, and the runs keep the rules on slices, categories and values under "Any plan that you're given". So it accepts any plan's own runs, even doubled or rounded, and gives the same runs back.
+- `Plan.from_runs` succeeds just when the declarations are valid, there's at least one run, each has exactly those parameters, every range is wide enough, and the runs keep the rules on slices, categories and values under "Any plan that you're given". Each range may do that with its exact edges or its legacy ones. So it accepts any plan's own runs, even doubled or rounded, and gives the same runs back.
 - `run.whole_number` succeeds just when the run's number equals a whole number of at most 15 digits, and returns that one.
 
 **Every call ends, and no index or sum can fail.** That leaves out running out of memory, and these, which are checked at run time:

@@ -2,6 +2,7 @@
 // them, since arithmetic on their floats gives 0.30000000000000004 where 0.3 belongs.
 
 import ./decimals { Written }
+import ./geometric { Curve }
 import ./linear { Line }
 import ./range { Range }
 
@@ -12,12 +13,14 @@ pub type Edging = exact | legacy
 // What all of a range's edges have in common, which would be slow to work out for each.
 pub type Ruler { range: Range, method: Method }
 
-type Method = floats | linear(Line)
+type Method = floats | linear(Line) | geometric(Curve)
 
 pub fn Ruler.new(range: Range, edging: Edging) -> Ruler {
-  // Only a bound that isn't finite has no digits, and those are refused before this.
+  // Bounds that aren't finite, or aren't positive on a logarithmic scale, are refused before this.
   method: Method = match (edging, range.scale, Written.of(range.low), Written.of(range.high)) {
     (:exact, :linear, some(low), some(high)) => :linear(Line.between(low, high))
+    (:exact, :logarithmic, some(low), some(high)) if low.digits > 0 and high.digits > 0 =>
+      :geometric(Curve.between(low, high))
     else => :floats
   }
 
@@ -33,7 +36,15 @@ pub fn Ruler.edge(self, index: Int, count: Size) -> F64 {
   match @method {
     :floats => @range.number_at(F64(top) / F64(bottom))
     :linear(line) => line.number_at(top, bottom)
+    :geometric(curve) => curve.number_at(top, bottom)
   }
+}
+
+// The claims speak of this, and the code keeps a Ruler for all of a range's edges.
+pub fn edge(range: Range, edging: Edging, index: Int, count: Size) -> F64 {
+  claim never panics
+
+  Ruler.new(range, edging).edge(index, count)
 }
 
 // Cancels the twos in a fraction. 2/6 and 1/3 would give the same edge anyway, but this lets the
@@ -54,10 +65,6 @@ fn reduced(index: Size, count: Size) -> (Size, Size) {
 }
 
 // The claims are written in terms of these definitions, which are never compiled.
-
-pub spec fn edge(range: Range, edging: Edging, index: Int, count: Size) -> F64 {
-  Ruler.new(range, edging).edge(index, count)
-}
 
 spec fn without_twos(top: Int, bottom: Int) -> (Int, Int) {
   if top > 0 and top % 2 == 0 and bottom % 2 == 0 {

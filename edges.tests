@@ -121,6 +121,12 @@ test "so are slices between any bounds" (a: F64, b: F64, bits: u64, count: RunCo
   }
 }
 
+// The low bound times 2^17 is 1e17, so its twelve digits only add one to the sum for this edge.
+test "a short edge is exact even between bounds of very different sizes" {
+  plan = plan_for(Parameter.numeric("x", 762_939_453_125.0, 44372e28), (1 << 17) + 1)
+  expect edges_of(plan, "x")[1] == 33852891137e17
+}
+
 type Base = Int where 1 <= it <= 12
 type Shift = Int where -2 <= it <= 3
 type StepCount = Int where 2 <= it <= 9
@@ -163,10 +169,7 @@ test "any other edge of theirs is within a trillionth" (a: F64, b: F64, count: R
   (low, high) = (min(a.abs(), other), max(a.abs(), other))
   if not (0.0 < low and 1.01 * low + 1e-320 < high < F64.infinity()) { return }
 
-  plan = plan_for(Parameter.logarithmic("x", low, high), count) catch :too_narrow(_, _) {
-    expect low < 1e-320
-    return
-  }
+  plan = plan_for(Parameter.logarithmic("x", low, high), count)
 
   for index, edge in edges_of(plan, "x") {
     power = in_units(low).pow(count - index).mul(in_units(high).pow(index))

@@ -6,7 +6,7 @@ must terminate
 must only panic explicitly
 
 import random { Rng }
-import ./axis { are_sound, is_wide_enough, position_in }
+import ./axis { are_sound, cover, is_wide_enough, position_in }
 import ./column { Column }
 import ./correlation
 import ./decimals { Digits, typed }
@@ -52,6 +52,7 @@ pub fn Plan.new(
       and 1 <= run_count < 1 << 48
       and parameters.all(parameter => is_wide_enough(parameter, :exact, run_count)))
   claim if succeeds { result.run_count == run_count and result.is_for(parameters) }
+  claim if succeeds { result.has_exact_edges() }
   claim if succeeds {
     result.comes_from(as_drawn(parameters, run_count, old rng), tries)
   }
@@ -61,6 +62,7 @@ pub fn Plan.new(
 
 fn Plan.draw(parameters: [Parameter], run_count: Int, edit rng: Rng) -> Plan fails Problem {
   claim if succeeds { result.run_count == run_count and result.is_for(parameters) }
+  claim if succeeds { result.has_exact_edges() }
 
   check_parameters(parameters)
   if run_count < 1 { fail :no_runs }
@@ -93,6 +95,13 @@ pub fn Plan.from_runs(parameters: [Parameter], runs: [Run]) -> Plan fails Proble
     every index, run in runs { result.has_run(index, run) }
   }
 
+  claim if succeeds {
+    every at, parameter in parameters {
+      result.has_legacy_edges_at(at)
+        == not cover(parameter, :exact, values_named(parameter.name, runs))
+    }
+  }
+
   check_parameters(parameters)
   if runs.is_empty() { fail :no_runs }
   if runs.find_where(run => not run.sets_exactly(parameters)) is some(index) {
@@ -104,6 +113,8 @@ pub fn Plan.from_runs(parameters: [Parameter], runs: [Run]) -> Plan fails Proble
     invariant columns.size == done and every at, column in columns {
       identical(column.parameter, parameters[at])
         and identical(column.values, values_named(parameters[at].name, runs))
+        and (column.axis.edging() == :exact)
+          == cover(parameters[at], :exact, values_named(parameters[at].name, runs))
     }
 
     values = runs.map(run => run.values.get(parameter.name) else never)
@@ -241,6 +252,10 @@ pub spec fn form_a_plan(parameters: [Parameter], runs: [Run]) -> Bool {
 
 pub spec fn Plan.values_at(self, at: Int) -> [Value] {
   if 0 <= at < @columns.size { @columns[at].values } else { [] }
+}
+
+pub spec fn Plan.has_exact_edges(self) -> Bool {
+  every column in @columns { column.axis.edging() == :exact }
 }
 
 pub spec fn Plan.has_legacy_edges_at(self, at: Int) -> Bool {

@@ -2,10 +2,10 @@
 // proofs, and the package's users can't import it.
 
 import random { Rng }
-import ./axis { is_wide_enough }
+import ./axis { is_wide_enough, range_of }
 import ./categories { uses_of }
 import ./decimals { Digits, prints_within }
-import ./edges { Edging }
+import ./edges { Edging, edge }
 import ./hypercube { Parameter, Plan, Run, Value }
 import ./levels { Levels }
 import ./parameter { are_valid, levels_of }
@@ -40,6 +40,16 @@ pub proof fn each_slice_holds_one_run(plan: Plan, parameters: [Parameter], at: S
     } by {
       prove values.count(value => slices.is_between(value, edges[slice], edges[slice + 1])) == 1
       counts_agree(plan.runs(), values, parameter.name, edges[slice], edges[slice + 1])
+    }
+  }
+}
+
+// Nothing but the bounds, the number of runs and the edging decides a plan's edges.
+pub proof fn edges_are_as_ruled(plan: Plan, parameters: [Parameter], at: Size) {
+  require plan.is_for(parameters) and at < parameters.size
+  claim if range_of(parameters[at]) is some(range) {
+    plan.slice_edges(parameters[at].name) is some(edges) and every index, number in edges {
+      identical(number, edge(range, edging_of(plan, at), index, plan.run_count))
     }
   }
 }
@@ -161,7 +171,7 @@ pub proof fn levels_are_evenly_spaced(levels: Levels, k: Size) {
 }
 
 // Doubling is only refused if a range is too narrow, and leaves each run with its number and its
-// values.
+// values, and each parameter with its edging.
 pub fn double(plan: Plan, parameters: [Parameter], edit rng: Rng, tries: Size) -> Plan {
   proved require plan.is_for(parameters)
   claim succeeds == every at, parameter in parameters {
@@ -170,6 +180,10 @@ pub fn double(plan: Plan, parameters: [Parameter], edit rng: Rng, tries: Size) -
 
   claim if succeeds {
     result.is_for(parameters) and result.run_count == 2 * plan.run_count
+  }
+
+  claim if succeeds {
+    every at in 0..parameters.size { edging_of(result, at) == edging_of(plan, at) }
   }
 
   claim if succeeds {

@@ -14,9 +14,7 @@ expect cut(10.0, 20.0, 4)?.edges == [10.0, 12.5, 15.0, 17.5, 20.0]
 test "logarithmic slices each span the same ratio" {
   range = Range { scale: :logarithmic, low: 0.001, high: 10.0 }
   slices = Slices.cut(range, :exact, 4) else panic("the range is wide")
-  for index, edge in [0.001, 0.01, 0.1, 1.0, 10.0] {
-    expect (slices.edges[index] / edge - 1.0).abs() < 1e-14
-  }
+  expect slices.edges == [0.001, 0.01, 0.1, 1.0, 10.0]
 }
 
 // The claims take the edges as they're computed, and would hold of uneven ones too.
