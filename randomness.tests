@@ -76,6 +76,17 @@ test "a new run doesn't sit beside an old one" {
   expect are_independent(levels(parameter, first), levels(parameter, added))
 }
 
+test "nor does it when each doubling starts from the seed that made the plan" {
+  parameters = [each(samples("x")), Parameter.numeric("y", 0.0, 1.0)]
+  var first = random.new(1), second = random.new(1), third = random.new(1)
+  plan = Plan.new(parameters, run_count, edit first, tries: 0)
+  runs = plan.doubled(edit second, tries: 0).doubled(edit third, tries: 0).runs()
+  quarters = levels(parameters[0], runs).chunks(run_count).list()
+  for later in 1..4 {
+    for earlier in 0..later { expect are_independent(quarters[earlier], quarters[later]) }
+  }
+}
+
 test "a run's value says nothing about the next run's" {
   parameter = each(samples("x"))
   (first, added) = old_and_new_runs([parameter])

@@ -2,7 +2,8 @@
 
 import json
 import random
-import ./hypercube { Parameter, Plan, Run }
+import ./hypercube { Parameter, Plan, Run, Value }
+import ./model
 
 fn categories(name: Str, count: Size) -> Parameter {
   Parameter.categorical(name, List.filled_by(count, index => "c{index}"))
@@ -48,4 +49,92 @@ test "doubling with the seed that made the plan doesn't copy it" {
     plan = Plan.from_runs(parameters, json.decode<List<Run>>(saved))
     expect repeats_in(plan.doubled(edit same, tries: 0)) == 0
   }
+}
+
+type ValueCount = Int where 2 <= it <= 5
+type Kind = categorical | whole | stepped | listed
+
+fn parameter_of(kind: Kind, name: Str, count: Size) -> Parameter {
+  match kind {
+    :categorical => categories(name, count)
+    :whole => Parameter.whole(name, 1, count)
+    :stepped => Parameter.stepped(name, 0.0, 0.5 * F64(count - 1), 0.5)
+    :listed => Parameter.listed(name, List.filled_by(count, index => F64(index * index)))
+  }
+}
+
+fn values_of(parameter: Parameter) -> List<Value> {
+  if parameter.domain is :categorical(names) { return names.map(name => Value.category(name)) }
+  (model.numbers_of(parameter) else panic("it has levels")).map(number => Value.number(number))
+}
+
+fn all_trials(parameters: [Parameter]) -> List<Run> {
+  var trials: List<Run> = [Run { values: Map() }]
+  for parameter in parameters {
+    trials = trials.flat_map(trial => values_of(parameter).map(value => {
+      var longer = copy trial
+      longer.values[parameter.name] = value
+      longer
+    }))
+  }
+
+  trials
+}
+
+// Tries every way of making the runs up to `total` from the unused trials, to find one that covers
+// the parameters.
+fn can_finish(parameters: [Parameter], runs: [Run], unused: [Run], total: Int) -> Bool {
+  if runs.size == total { return model.covers(parameters, runs) }
+  if runs.size + unused.size < total { return false }
+
+  next = unused[0]
+  has_room = parameters.all(parameter => {
+    uses = runs.count(run => run.values[parameter.name] == next.values[parameter.name])
+    uses < total.ceil_div(values_of(parameter).size)
+  })
+
+  (has_room and can_finish(parameters, runs + [next], unused[1..], total))
+    or can_finish(parameters, runs, unused[1..], total)
+}
+
+test "a small plan's doubling only has a repeat if every doubling would" (
+  first: (Kind, ValueCount),
+  others: [(Kind, ValueCount); 3],
+  seed: Int,
+) {
+  set_time_limit(120s)
+  var parameters: List<Parameter> = [parameter_of(first.0, "first", first.1)]
+  for index, (kind, count) in others {
+    if all_trials(parameters).size * count <= 27 {
+      parameters.push(parameter_of(kind, "other {index}", count))
+    }
+  }
+
+  // Repeats are hardest to avoid when the runs would use nearly every trial.
+  trials = all_trials(parameters)
+  count = max(1, trials.size / 2 - each(0, 1, 2))
+  plan = made_and_doubled(parameters, count, seed, tries: each(0, 20))
+  expect model.covers(parameters, plan.runs())
+  if repeats_in(plan) > 0 {
+    earlier = plan.runs()[..count]
+    unused = trials.filter(trial => not earlier.has(trial))
+    expect not can_finish(parameters, earlier, unused, 2 * count)
+  }
+}
+
+// The runs are the black squares of a checkerboard.
+fn half_of_a_grid(parameters: [Parameter]) -> Plan {
+  runs = all_trials(parameters).filter(trial => {
+    parameters.sum(p => values_of(p).find(trial.values[p.name]) else panic("it's declared")) % 2
+      == 0
+  })
+
+  Plan.from_runs(parameters, runs)
+}
+
+test "half of a larger grid doubles to the whole of it" {
+  tens = List.filled_by(3, index => Parameter.whole("x{index}", 1, 10))
+  parameters = each(switches(9), tens, [categories("a", 30), categories("b", 20)])
+  var rng = random.new(each(1, 2))
+  expect repeats_in(half_of_a_grid(parameters).doubled(edit rng, tries: each(0, 20))) == 0
 }
