@@ -132,7 +132,7 @@ The claims are in hypercube.stet, proved.stet, run.stet and decimals.stet. `stet
 ## What's only tested
 Besides the parts that are named above:
 - The correlation. The tests compare it and the spacing with a plain model (model.tests).
-- That a number can be anywhere in its slice or its group, and that before any swap, parameters don't move in step and new runs don't sit beside old ones (randomness.tests and spread.tests). That takes fresh random numbers: if you double with the seed that made the plan, the new runs can copy the old ones' stepped, whole or listed values until swaps part them.
+- That a number can be anywhere in its slice or its group, and that before any swap, parameters don't move in step and new runs don't sit beside old ones (randomness.tests and spread.tests). That holds even if you double with the seed that made the plan.
 - That a spacing of 0 shows a repeated trial.
 - That a billion steps cost no more than a few (test/large.stet).
 - That the search spreads the runs well. It doesn't promise the best possible plan, and it can raise the correlation.

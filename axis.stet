@@ -70,10 +70,21 @@ pub fn Axis.doubled(self, earlier: [Value], edit rng: Rng) -> (Axis, List<Value>
       proof slices.halving_keeps_values_apart(halves, earlier)
       (:slices(halves), halves.draw_other_halves(earlier, edit rng))
     }
-    :categories(names) => (self, categories.deal(names, earlier, earlier.size, edit rng))
-    :levels(levels) => (self, levels.draw_more(earlier, edit rng))
+    :categories(names) => {
+      var own = stream_for(earlier.size, edit rng)
+      (self, categories.deal(names, earlier, earlier.size, edit own))
+    }
+    :levels(levels) => {
+      var own = stream_for(earlier.size, edit rng)
+      (self, levels.draw_more(earlier, edit own))
+    }
   }
 }
+
+// A caller may double a plan with the seed that made it, which would deal the same values in the
+// same order. So each size of plan takes its own stream. Slices don't need that, since their new
+// values start out in the old runs' order.
+fn stream_for(run_count: Size, edit rng: Rng) -> Rng { random.stream(rng.next(), run_count) }
 
 // Whether values from outside follow the rule that drawn ones do.
 pub fn Axis.accepts(self, values: [Value]) -> Bool {

@@ -12,7 +12,9 @@ fn check_doubling(parameters: [Parameter], run_count: Int, trial_count: Int) {
     var rng = random.new(seed)
     runs = Plan.new(parameters, run_count, edit rng).doubled(edit rng).runs()
     found = Set.of(runs.map(run => json.encode(run))).size
-    if found != trial_count { panic("{runs.size} runs have {found} trials, with seed {seed}") }
+    if found != trial_count {
+      panic("{runs.size} runs have {found} trials, with seed {seed}")
+    }
   }
 }
 
