@@ -23,13 +23,14 @@ None.
 ## Other rules that a user would notice
 - A value is drawn from anywhere in its slice, and not from the middle, which doubling would turn into an edge.
 - The random numbers choose which of a stepped, whole or listed parameter's values gets its group's spare run, and any of them can.
-- Before any swap, each parameter's values are in a random order of their own, and so are the ones that doubling adds.
+- Before any swap, each parameter's values are in a random order of their own, and so are the ones that doubling adds, except as it takes to avoid repeated trials. That also goes for the choice of spare runs.
 - The high bound of a numeric or logarithmic parameter is never drawn, and saved runs that have it are refused.
 - When the runs don't divide evenly among the categories, the random numbers decide which get the spare ones. With more categories than runs, some go unused.
 - Names have to differ, and so do a parameter's categories. Both are compared exactly.
 - A numeric or logarithmic range that has too few floats to tell its slices apart is refused, when the plan is made or when it's doubled. The other kinds are never too narrow.
 - Time and memory don't grow with a parameter's number of steps.
 - A plan has at least one parameter and one run. Asking for 2^48 runs or more, which no list can hold, is refused. Below that, only memory and time limit how many.
+- When doubling can't avoid every repeat, it still uses as many different trials as it can find before any swap.
 - Doubling adds runs among the old ones, so it usually lowers the spacing score, and never raises it.
 - Only saved runs, and not seeds, are promised across versions.
 - Saved runs don't say which edges they were made with, so each load decides again, for each parameter. Values that fill both sets of slices get the exact ones.

@@ -48,8 +48,6 @@ fn main() {
 
 A call that's refused fails with a `Problem`, which prints as a sentence. demo/main.stet makes a plan, saves it and doubles it. To try it, run `stet run demo/main.stet`.
 
-A plan with no numeric or logarithmic parameter may repeat a trial, even while some combinations are unused. A spacing of 0 shows that it has.
-
 Forty runs of five parameters take about 20 ms, a thousand runs of ten about 1 s, and ten thousand about 15 s. Most of that is the tries. `spacing` compares every pair of runs, `correlation` compares every pair of parameters, and a categorical parameter costs runs × categories, so each takes seconds once those are in the tens of thousands.
 
 ## Slices
@@ -72,6 +70,15 @@ A numeric range's slices are equally wide, and a logarithmic one's have equal ra
 - Doubling keeps the rule, even once the runs outnumber the values. These kinds are never too narrow, and a billion steps take no more time or memory than ten.
 - For swaps and both scores, value k stands at k ÷ (L - 1), so listed numbers count as evenly spaced.
 - The values are saved as plain numbers. Saved runs are accepted just when each value is exactly one of the parameter's own and the rule holds. That tells -0 from 0.
+
+## Repeated trials
+Only a plan with no numeric or logarithmic parameter can repeat a trial, and a spacing of 0 shows that it has. Doubling makes each new run differ from every other run, old or new, even with `tries: 0`. It's never refused for a repeat, and one can still happen:
+
+- When fewer combinations are unused than there are new runs. Four runs of two switches have used all four.
+- When no choice of the unused ones would keep every parameter evenly used. That takes a plan that fills much of its grid, or whose old runs repeat each other.
+- When there is such a choice, but the search for it gives up. It's a random search with a limit, since trying every choice could take years. That's very rare, and another seed may do better.
+
+`Plan.new` only parts equal runs by its swaps, so it may repeat a trial while some combinations are unused, above all with few tries or none.
 
 ## Rounding
 Round a plan before you run its trials, so that its saved runs and its scores are those of the numbers that you type.
@@ -134,6 +141,7 @@ Besides the parts that are named above:
 - The correlation. The tests compare it and the spacing with a plain model (model.tests).
 - That a number can be anywhere in its slice or its group, and that before any swap, parameters don't move in step and new runs don't sit beside old ones (randomness.tests and spread.tests). That holds even if you double with the seed that made the plan.
 - That a spacing of 0 shows a repeated trial.
+- That doubling avoids repeats. The tests compare small plans with a search of every possible doubling, and fill larger grids (repeats.tests).
 - That a billion steps cost no more than a few (test/large.stet).
 - That the search spreads the runs well. It doesn't promise the best possible plan, and it can raise the correlation.
 - Which `Problem` a refusal gives, and the sentence that it prints.

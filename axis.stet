@@ -86,6 +86,17 @@ pub fn Axis.doubled(self, earlier: [Value], edit rng: Rng) -> (Axis, List<Value>
 // values start out in the old runs' order.
 fn stream_for(run_count: Size, edit rng: Rng) -> Rng { random.stream(rng.next(), run_count) }
 
+// How many slices, categories or levels there are.
+pub fn Axis.choice_count(self) -> Size {
+  proved require if self is :levels(levels) { levels.are_valid() }
+
+  match self {
+    :slices(slices) => slices.count()
+    :categories(names) => names.size
+    :levels(levels) => levels.count()
+  }
+}
+
 // Whether values from outside follow the rule that drawn ones do.
 pub fn Axis.accepts(self, values: [Value]) -> Bool {
   proved require @has_room_for(values.size)

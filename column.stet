@@ -111,6 +111,27 @@ pub fn Column.swap(edit self, a: Size, b: Size) {
   @positions.swap(a, b)
 }
 
+// Gives one run the value that another has, if the parameter is still covered then, which takes
+// time in proportion to the runs. Returns whether it did.
+pub fn Column.try_copy(edit self, from: Size, to: Size) -> Bool {
+  require from < @values.size, to < @values.size
+  claim @values.size == old @values.size and @keeps(old self, to)
+
+  // This is quicker than the full test, and is the usual reason to refuse.
+  (gaining, losing) = (@positions[from], @positions[to])
+  if @positions.count(x => x == gaining) >= @positions.count(x => x == losing) { return false }
+
+  value = copy @values[from]
+  before = replace(edit @values[to], value)
+  if not @axis.accepts(@values) {
+    @values[to] = before
+    return false
+  }
+
+  @positions[to] = gaining
+  true
+}
+
 fn Column.of(parameter: Parameter, take axis: Axis, take values: List<Value>) -> Column {
   proved require axis.suits(parameter, values.size) and axis.is_covered_by(values)
 
@@ -126,6 +147,10 @@ pub spec fn Column.keeps(self, earlier: Column, count: Int) -> Bool {
     and count <= @values.size
     and count <= earlier.values.size
     and every run in 0..count { identical(@values[run], earlier.values[run]) }
+}
+
+pub spec fn keep(columns: [Column], earlier: [Column], count: Int) -> Bool {
+  columns.size == earlier.size and every i, column in columns { column.keeps(earlier[i], count) }
 }
 
 pub spec fn Column.can_round(self, digits: Digits) -> Bool {

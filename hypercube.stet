@@ -12,6 +12,7 @@ import ./correlation
 import ./decimals { Digits, typed }
 import ./parameter { are_valid, check_parameters }
 import ./problem
+import ./repeats
 import ./run { values_named }
 import ./search
 import ./spacing
@@ -151,6 +152,7 @@ fn Plan.extend(self, edit rng: Rng) -> Plan fails Problem {
 
   var columns = List<Column>()
   for column in @columns { columns.push(column.doubled(edit rng)) }
+  repeats.avoid(edit columns, 2 * @run_count, @run_count, edit rng)
   Plan { run_count: 2 * @run_count, columns }
 }
 

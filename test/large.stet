@@ -1,5 +1,6 @@
 // Makes, doubles, rebuilds, rounds and scores plans that are far larger than the usual forty runs.
 import hypercube { Parameter, Plan }
+import json
 import random
 
 fn mixed_parameters(count: Size) -> List<Parameter> {
@@ -55,6 +56,14 @@ fn main() {
   rounded = make_and_double(50_000, mixed, tries: 0).rounded(6)
   if Plan.from_runs(mixed, rounded.runs()).rounded(6).runs() != rounded.runs() {
     panic("rounding again moved a run")
+  }
+
+  // The first grid has just room for the runs, and the second has far too little.
+  for size in [10, 2] {
+    grid = List.filled_by(5, index => Parameter.whole("p{index}", 1, size))
+    trials = make_and_double(50_000, grid, tries: 0).runs().map(run => json.encode(run))
+    expected = min(size.pow(5), Set.of(trials[..50_000]).size + 50_000)
+    if Set.of(trials).size != expected { panic("doubling repeated a trial") }
   }
 
   // So many parameters give very large distances.
