@@ -1,7 +1,9 @@
 // How many runs the swaps leave in the middle of the ranges, as a caller sees it.
 
+import arrays
 import random
 import ./hypercube { Parameter, Plan }
+import ./model
 
 fn numbers(count: Size) -> List<Parameter> {
   List.filled_by(count, index => Parameter.numeric("x{index}", 0.0, 1.0))
@@ -17,4 +19,59 @@ test "forty runs of two numbers and ten categories try some middling settings" {
   var rng = random.new(1)
   runs = Plan.new(numbers(2) + [categories("alloy", 10)], 40, edit rng).runs()
   expect runs.count(run => ["x0", "x1"].all(name => 0.25 <= run.number(name) < 0.75)) >= 4
+}
+
+// How many runs are within `reach` of halfway through each of these ranges.
+fn middling(ranges: [Parameter], plan: Plan, reach: F64) -> Int {
+  plan.runs().count(run => ranges.all(range => {
+    model.fraction(range, run) is some(fraction) and (fraction - 0.5).abs() <= reach
+  }))
+}
+
+type CategoryCount = Int where 1 <= it <= 24
+type Eighths = Int where 2 <= it <= 4
+
+// Each of these puts two runs a whole range apart, whatever their other values are.
+type Divider = categories(CategoryCount) | switch
+
+test "swaps leave the middle most of its share, or what chance gave it" (
+  first: Divider,
+  others: [Divider?; 2],
+  has_third_range: Bool,
+  eighths: Eighths,
+  seed: Int,
+) {
+  set_time_limit(120s)
+  var ranges = numbers(1 + Int(has_third_range)) + [Parameter.logarithmic("rate", 0.01, 100.0)]
+  var parameters = copy ranges
+  for index, divider in [first] + others.filter_map(other => other) {
+    parameters.push(match divider {
+      :categories(count) => categories("divider {index}", count)
+      :switch => Parameter.whole("divider {index}", 0, 1)
+    })
+  }
+
+  is_doubled = each(false, true)
+  [drawn, swapped] = arrays.map([0, 60], tries => {
+    var rng = random.new(seed)
+    if not is_doubled { return Plan.new(parameters, 8 * eighths, edit rng, tries) }
+    Plan.new(parameters, 4 * eighths, edit rng, tries: 0).doubled(edit rng, tries)
+  })
+
+  share = 8 * eighths / 2.pow(ranges.size)
+  expect middling(ranges, swapped, 0.25) >= min(middling(ranges, drawn, 0.25), 3 * share / 4)
+}
+
+// A square that's 0.3 wide has 3.6 of forty runs as its share.
+test "the runs in the middle don't all keep to its rim" {
+  set_time_limit(120s)
+  parameters = numbers(2) + [categories("alloy", each(10, 20))]
+  total = List
+    .filled_by(10, seed => {
+      var rng = random.new(seed)
+      middling(numbers(2), Plan.new(parameters, 40, edit rng, tries: 2000), 0.15)
+    })
+    .sum()
+
+  expect total >= 24
 }
