@@ -1,7 +1,7 @@
 # Notes
 
 ## Open questions about the spec
-None.
+- **Should swaps also protect the middle of a plan that has no categories?** The ticket asks for its share however many categories there are, and for other plans to stay as well spread. I left plans with no categorical or two-valued parameter as they were, though with four or more numbers their middle is thin. Protecting it too would cost them about 1% of their spacing, and is one line in `Middle.new`.
 
 ## Rules that must always hold
 1. Every slice of every numeric or logarithmic parameter holds exactly one of my runs, before and after doubling or rounding.

@@ -71,6 +71,13 @@ A numeric range's slices are equally wide, and a logarithmic one's have equal ra
 - For swaps and both scores, value k stands at k ÷ (L - 1), so listed numbers count as evenly spaced.
 - The values are saved as plain numbers. Saved runs are accepted just when each value is exactly one of the parameter's own and the rule holds. That tells -0 from 0.
 
+## The middle of the ranges
+Runs of different categories are far apart whatever their numbers, so with many categories the best spacing would send every run to the edges. Swaps give up some spacing to prevent that, in any plan that has a categorical parameter or one with only two values.
+
+The middle is where each of the other parameters is from a quarter to three quarters through its range. Its share is as many runs as chance puts there on average, which is 10 of 40 for two numbers. Swaps never leave it fewer than nine tenths of that, rounded down, or fewer than it had before them, if that's less. The same goes for three smaller zones inside it.
+
+Other plans have no such rule. With two or three numbers their middle gets about its share anyway, and with more it gets less: about 1.7 of 40 runs for four numbers, where its share is 2.5.
+
 ## Repeated trials
 Only a plan with no numeric or logarithmic parameter can repeat a trial, and a spacing of 0 shows that it has. Doubling makes each new run differ from every other run, old or new, even with `tries: 0`. It's never refused for a repeat, and one can still happen:
 
@@ -143,6 +150,7 @@ Besides the parts that are named above:
 - That a spacing of 0 shows a repeated trial.
 - That doubling avoids repeats. The tests compare small plans with a search of every possible doubling, and fill larger grids (repeats.tests).
 - That a billion steps cost no more than a few (test/large.stet).
+- That swaps leave the middle its share (middle.tests and test/seeds.stet).
 - That the search spreads the runs well. It doesn't promise the best possible plan, and it can raise the correlation.
 - Which `Problem` a refusal gives, and the sentence that it prints.
 - That the same seed gives the same plan, though the compiler does check that no clock or other source of random numbers is used.

@@ -2,10 +2,12 @@
 //
 // Few swaps change the closest pair, so that pair alone would give the search little to follow. It
 // lowers the plan's crowding instead, which is a sum over all pairs in which close ones weigh by
-// far the most (Morris and Mitchell's criterion, with p = 8).
+// far the most (Morris and Mitchell's criterion, with p = 8). That alone would empty the middle of
+// some plans, so it passes over the swaps that middle.stet doesn't allow.
 
 import random { Rng }
 import ./column { Column }
+import ./middle { Middle }
 import ./neighbors { Neighbors }
 import ./spacing { distances_from, gap, have_size }
 import ./swap { Pair, improves_on, is_no_closer, try_swap }
@@ -26,6 +28,7 @@ pub fn improve(edit columns: [Column], run_count: Size, fixed: Size, tries: Size
   if tries == 0 or run_count - fixed < 2 { return }
 
   var neighbors = Neighbors.new(run_count, fixed)
+  var middle = Middle.new(columns, run_count)
   var closest = neighbors.closest_pair(columns)
   spec var previous = columns
   for _ in 0..tries {
@@ -36,10 +39,12 @@ pub fn improve(edit columns: [Column], run_count: Size, fixed: Size, tries: Size
 
     spec previous = columns
     runs = pick_runs(fixed, run_count, closest, edit rng)
-    at = best_column(columns, run_count, runs) else continue
+    at = best_column(columns, run_count, runs, middle) else continue
     if try_swap(edit columns, run_count, at, runs, closest) {
       neighbors.note_move(columns, runs.a)
       neighbors.note_move(columns, runs.b)
+      middle.note_move(columns, runs.a)
+      middle.note_move(columns, runs.b)
       closest = neighbors.closest_pair(columns)
     }
   }
@@ -62,8 +67,9 @@ fn pick_runs(fixed: Size, run_count: Size, closest: Pair, edit rng: Rng) -> Pair
   Pair { a, b: if other < a { other } else { other + 1 } }
 }
 
-// Returns the column in which swapping two runs would lower the crowding most, if any would.
-fn best_column(columns: [Column], run_count: Size, runs: Pair) -> Size? {
+// Returns the column in which swapping two runs would lower the crowding most, if any that the
+// middle allows would.
+fn best_column(columns: [Column], run_count: Size, runs: Pair, middle: Middle) -> Size? {
   proved require have_size(columns, run_count)
   require runs.a < run_count, runs.b < run_count
 
@@ -93,7 +99,9 @@ fn best_column(columns: [Column], run_count: Size, runs: Pair) -> Size? {
       if total >= lowest { break }
     }
 
-    if total < lowest * (1.0 - least_gain) { (lowest, best) = (total, at) }
+    if total < lowest * (1.0 - least_gain) and middle.allows(columns, at, runs) {
+      (lowest, best) = (total, at)
+    }
   }
 
   best

@@ -28,9 +28,11 @@ test "the column that's chosen leaves the least crowding" (seed: Int, a: RunInde
   var rng = random.new(seed)
   columns = drawn(6, edit rng)
   runs = Pair { a, b: (a + each(1..6)) % 6 }
-  chosen = total_crowding(columns, runs, best_column(columns, 6, runs))
+  middle = Middle.new(columns, 6)
+  chosen = total_crowding(columns, runs, best_column(columns, 6, runs, middle))
   others: List<Size?> = [none, 0, 1, 2, 3]
   for at in others {
+    if at is some(index) and not middle.allows(columns, index, runs) { continue }
     expect chosen <= total_crowding(columns, runs, at) * (1.0 + 1e-9)
   }
 }
