@@ -46,7 +46,7 @@ fn main() {
 | `plan.slice_edges(name)` | Where a numeric or logarithmic parameter's slices begin and end. Each includes its lower edge and not its upper one. It's none for the other kinds. See Slices, below. |
 | `Plan.from_runs(parameters, runs)` | Rebuilds a plan from saved runs, such as `json.encode(plan.runs())`. Save every digit, since rounding by hand can move a value into the next slice. For short numbers, save a rounded plan. Saved runs carry over to later versions of the package, but a seed may not give the same plan there. |
 
-A call that's refused fails with a `Problem`, which prints as a sentence. demo/main.stet makes a plan, saves it and doubles it. To try it, run `stet run demo/main.stet`.
+A call that's refused fails with a `Problem`, which prints as a sentence. demo/main.stet makes a plan, rounds it, saves it and doubles it. To try it, run `stet run demo/main.stet`.
 
 Forty runs of five parameters take about 20 ms, a thousand runs of ten about 1 s, and ten thousand about 15 s. Most of that is the tries. `spacing` compares every pair of runs, `correlation` compares every pair of parameters, and a categorical parameter costs runs × categories, so each takes seconds once those are in the tens of thousands.
 
