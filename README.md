@@ -48,7 +48,15 @@ fn main() {
 
 A call that's refused fails with a `Problem`, which prints as a sentence. demo/main.stet makes a plan, rounds it, saves it and doubles it. To try it, run `stet run demo/main.stet`.
 
-Forty runs of five parameters take about 20 ms, a thousand runs of ten about 1 s, and ten thousand about 15 s. Most of that is the tries. `spacing` compares every pair of runs, `correlation` compares every pair of parameters, and a categorical parameter costs runs × categories, so each takes seconds once those are in the tens of thousands.
+## How long it takes
+With the default tries, forty runs of five parameters take about 20 ms, a thousand runs of ten about 1 s, and ten thousand about 15 s. Swapping has two costs:
+
+- **Before its first try, it compares every pair of runs.** That grows with runs × runs × parameters, so three times the runs take at least nine times as long. For ten numbers it's about 0.6 s at 10,000 runs, 5 s at 30,000, and minutes at 100,000. A doubling pays it again, about twice over. Fewer tries don't lower it, and **only `tries: 0`, which turns swapping off, avoids it.**
+- Each try then takes time in proportion to runs × parameters.
+
+With `tries: 0`, 100,000 runs of ten numbers take about 0.1 s. Avoiding repeated trials can add a second or two to a doubling of that size, if its runs nearly fill their grid.
+
+`spacing` compares every pair of runs, `correlation` compares every pair of parameters, and a categorical parameter costs runs × categories, so each takes seconds once those are in the tens of thousands.
 
 ## Slices
 A numeric range's slices are equally wide, and a logarithmic one's have equal ratios. The bounds are read as the shortest decimals that print them.
