@@ -30,7 +30,7 @@
 - A numeric or logarithmic range that has too few floats to tell its slices apart is refused, when the plan is made or when it's doubled. The other kinds are never too narrow.
 - Time and memory don't grow with a parameter's number of steps.
 - A plan has at least one parameter and one run. Asking for 2^48 runs or more, which no list can hold, is refused. Below that, only memory and time limit how many.
-- When doubling can't avoid every repeat, it still uses as many different trials as it can find before any swap.
+- When doubling can't avoid every repeat, it still starts its swaps from as many different trials as it can find.
 - Doubling adds runs among the old ones, so it usually lowers the spacing score, and never raises it.
 - Only saved runs, and not seeds, are promised across versions.
 - Saved runs don't say which edges they were made with, so each load decides again, for each parameter. Values that fill both sets of slices get the exact ones.

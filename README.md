@@ -37,7 +37,7 @@ fn main() {
 | Call | What it does |
 |-|-|
 | `Plan.new(parameters, run_count, edit rng, tries)` | Makes a plan. `tries` is how many pairs of runs it considers swapping. It's 20,000 if you leave it out, and 0 turns swapping off. |
-| `plan.doubled(edit rng, tries)` | Returns a plan with twice the runs, the old ones first. Only the new ones are swapped. |
+| `plan.doubled(edit rng, tries)` | Returns a plan with twice the runs, the old ones first. Only the new ones are swapped. See Repeated trials, below. |
 | `plan.rounded(digits)` | Returns the same runs, with numeric and logarithmic values rounded to from 1 to 15 significant digits. See Rounding, below. |
 | `plan.runs()`, `plan.run(index)` | Return the settings. Read them with `run.number(name)` and `run.category(name)`, or from the Map `run.values`. |
 | `run.whole_number(name)` | Reads any parameter's number as an Int. It's refused if the number has a fraction or over 15 digits. |
@@ -87,7 +87,7 @@ The middle is where each of the other parameters is from a quarter to three quar
 Other plans have no such rule. With two or three numbers their middle gets about its share anyway, and with more it gets less: about 1.7 of 40 runs for four numbers, where its share is 2.5.
 
 ## Repeated trials
-Only a plan with no numeric or logarithmic parameter can repeat a trial, and a spacing of 0 shows that it has. Doubling makes each new run differ from every other run, old or new, even with `tries: 0`. It's never refused for a repeat, and one can still happen:
+Only a plan with no numeric or logarithmic parameter can repeat a trial, and a spacing of 0 shows that it has. Doubling tries to make each new run differ from every other run, old or new, even with `tries: 0`. It's never refused for a repeat, and one can still happen:
 
 - When fewer combinations are unused than there are new runs. Four runs of two switches have used all four.
 - When no choice of the unused ones would keep every parameter evenly used. That takes a plan that fills much of its grid, or whose old runs repeat each other.

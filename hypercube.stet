@@ -128,8 +128,8 @@ pub fn Plan.from_runs(parameters: [Parameter], runs: [Run]) -> Plan fails Proble
 
 // Returns a plan with twice the runs, which starts with this plan's, unchanged and in the same
 // order. Each slice is cut in two, and the new runs take the halves that were left empty. Other
-// kinds of parameter stay evenly used. The new runs swap values only with each other, to get away
-// from all the runs, old and new.
+// kinds of parameter stay evenly used. No new run repeats a trial, if a way to avoid that is found.
+// The new runs swap values only with each other, to get away from all the runs, old and new.
 pub fn Plan.doubled(self, edit rng: Rng, tries: Size = default_tries) -> Plan fails Problem
     uses nothing {
   claim never panics except [position_in]

@@ -128,7 +128,7 @@ fn Trials.take_spare(edit self, edit column: Column, at: Size, run: Size, other:
   }
 }
 
-// Swaps a waiting run's value with another new run's, unless that would lose a trial and may not.
+// Swaps a waiting run's value with another new run's, if that loses no trial or `may_lose` is set.
 fn Trials.swap(edit self, edit column: Column, at: Size, run: Size, other: Size, may_lose: Bool) {
   proved require column.values.size == @hashes.size and run < @hashes.size
   proved require @fixed <= other < @hashes.size

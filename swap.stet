@@ -1,4 +1,4 @@
-// The one way in which a drawn value can move to another run. The search only proposes swaps, so
+// The one way in which the search can move a value to another run. It only proposes swaps, so
 // however it's tuned, it can't bring the closest pair closer.
 
 import ./column { Column }
