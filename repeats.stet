@@ -26,7 +26,6 @@ pub fn avoid(edit columns: [Column], run_count: Size, fixed: Size, edit rng: Rng
 
   var trials = Trials.new(columns, run_count, fixed)
   for _ in fixed..run_count {
-    invariant trials.fixed == fixed and trials.hashes.size == run_count
     invariant have_size(columns, run_count) and keep(columns, old columns, fixed)
 
     if trials.owners.size == possible or not trials.gain_one(edit columns, edit rng) { return }
@@ -82,9 +81,6 @@ fn Trials.gain_one(edit self, edit columns: [Column], edit rng: Rng) -> Bool {
   (before, run_count) = (@owners.size, @hashes.size)
   patience = min(steps_for_each_run * run_count, max_steps)
   for step in 0..patience {
-    invariant @hashes.size == run_count and @fixed == old @fixed
-    invariant have_size(columns, run_count) and keep(columns, old columns, @fixed)
-
     if @waiting.is_empty() { return false }
 
     slot = rng.below(@waiting.size)

@@ -55,6 +55,7 @@ pub fn Slices.halved(self) -> Slices? {
     if index % 2 == 0 { @edges[index / 2] } else { ruler.edge(index, count) }
   })
 
+  // They're the edges that cutting afresh gives, so a doubled plan can be saved and loaded.
   prove every index in 0..=count {
     identical(edges[index], edge(@range, @edging, index, count))
   } by {
@@ -162,6 +163,7 @@ pub fn Slices.round_all(self, values: [Value], digits: Digits) -> List<Value>? {
       @uses_of(slice, rounded) == @uses_of(slice, values[..done])
     }
 
+    // Each value so far has followed the rule.
     invariant every run, earlier in rounded {
       identical(@rounding_of(values[run], digits), earlier) and is_short(earlier, digits)
     }
