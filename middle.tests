@@ -1,6 +1,5 @@
 // How many runs the swaps leave in the middle of the ranges, as a caller sees it.
 
-import arrays
 import random
 import ./hypercube { Parameter, Plan }
 import ./model
@@ -52,12 +51,13 @@ test "swaps leave the middle most of its share, or what chance gave it" (
   }
 
   is_doubled = each(false, true)
-  [drawn, swapped] = arrays.map([0, 60], tries => {
+  plans = [0, 60].map(tries => {
     var rng = random.new(seed)
     if not is_doubled { return Plan.new(parameters, 8 * eighths, edit rng, tries) }
     Plan.new(parameters, 4 * eighths, edit rng, tries: 0).doubled(edit rng, tries)
   })
 
+  (drawn, swapped) = (plans[0], plans[1])
   share = 8 * eighths / 2.pow(ranges.size)
   expect middling(ranges, swapped, 0.25) >= min(middling(ranges, drawn, 0.25), 3 * share / 4)
 }
