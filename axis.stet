@@ -182,6 +182,8 @@ pub spec fn are_sound(parameter: Parameter, values: [Value]) -> Bool {
 
 // The values cover the parameter, when its range, if it has one, is cut with this edging.
 pub spec fn cover(parameter: Parameter, edging: Edging, values: [Value]) -> Bool {
+  opaque  // Proofs about a whole plan get lost in the edges if they look inside this.
+
   if parameter.domain is :categorical(names) { return categories.is_balanced(names, values) }
   if levels_of(parameter) is some(levels) { return levels.are_covered_by(values) }
   range_of(parameter) is some(range)
