@@ -2,32 +2,10 @@
 
 import big { Integer }
 import random
-import ./hypercube { Parameter, Plan, Run, Value }
+import ./helpers { edges_of, numbers_in, plan_for, rebuilt, typed }
+import ./hypercube { Parameter, Plan }
 import ./model { RunCount }
-
-fn plan_for(parameter: Parameter, run_count: Int, seed: Int = 1) -> Plan {
-  var rng = random.new(seed)
-  Plan.new([parameter], run_count, edit rng, tries: 0)
-}
-
-fn rebuilt(parameter: Parameter, numbers: [F64]) -> Plan {
-  runs = numbers.map(x => Run { values: Map.of_pairs([(parameter.name, Value.number(x))]) })
-  Plan.from_runs([parameter], runs)
-}
-
-fn numbers_in(plan: Plan, name: Str) -> List<F64> { plan.runs().map(run => run.number(name)) }
-
-fn edges_of(plan: Plan, name: Str) -> List<F64> {
-  plan.slice_edges(name) else panic("it's a range")
-}
-
-fn typed(units: Int, exponent: Int) -> F64 {
-  "{units}e{exponent}".to_float() else panic("it's a number")
-}
-
-fn gap() -> Parameter { Parameter.numeric("gap", 0.1, 0.5) }
-
-fn rate() -> Parameter { Parameter.logarithmic("rate", 1.0, 100_000.0) }
+import ./test/samples { gap, rate }
 
 test "saved runs may be on the edges that are worked out by hand" {
   expect edges_of(rebuilt(gap(), [0.1, 0.2, 0.3, 0.4]), "gap") == [0.1, 0.2, 0.3, 0.4, 0.5]
@@ -44,7 +22,7 @@ test "forty gaps round to each of the hundredths, in a new plan or a doubled one
   for seed in 0..100 {
     var rng = random.new(seed)
     doubled = Plan.new([gap()], 20, edit rng, tries: 10).doubled(edit rng, tries: 10)
-    for plan in [plan_for(gap(), 40, seed), doubled] {
+    for plan in [plan_for([gap()], 40, seed, tries: 0), doubled] {
       expect numbers_in(plan.rounded(2), "gap").sorted()
         == List.filled_by(40, k => typed(10 + k, -2))
     }
@@ -52,7 +30,7 @@ test "forty gaps round to each of the hundredths, in a new plan or a doubled one
 }
 
 test "an edge at zero is 0, and not -0" {
-  edges = edges_of(plan_for(Parameter.numeric("x", -0.1, 0.2), 3), "x")
+  edges = edges_of(plan_for([Parameter.numeric("x", -0.1, 0.2)], 3, tries: 0), "x")
   expect edges.map(edge => "{edge}") == ["-0.1", "0", "0.1", "0.2"] and edges[1].bits() == 0
 }
 
@@ -81,7 +59,7 @@ fn ten_to(power: Size) -> Integer { Integer.from_int(10).pow(power) }
 // An edge of up to 12 digits has to be the float nearest to its true value, which is what typing it
 // gives. Any other may be the next float instead.
 fn expect_equal_widths(low: F64, high: F64, count: Int) {
-  plan = plan_for(Parameter.numeric("x", low, high), count) catch :too_narrow(_, _) {
+  plan = plan_for([Parameter.numeric("x", low, high)], count, tries: 0) catch :too_narrow(_, _) {
     expect high - low < 4.0 * F64(count) * max(F64.epsilon() * max(-low, high), 5e-324)
     return
   }
@@ -123,7 +101,7 @@ test "so are slices between any bounds" (a: F64, b: F64, bits: u64, count: RunCo
 
 // The low bound times 2^17 is 1e17, so its twelve digits only add one to the sum for this edge.
 test "a short edge is exact even between bounds of very different sizes" {
-  plan = plan_for(Parameter.numeric("x", 762_939_453_125.0, 44372e28), (1 << 17) + 1)
+  plan = plan_for([Parameter.numeric("x", 762_939_453_125.0, 44372e28)], (1 << 17) + 1, tries: 0)
   expect edges_of(plan, "x")[1] == 33852891137e17
 }
 
@@ -151,14 +129,14 @@ test "slices of equal ratio have each edge that can be typed" (
   if not (F64.smallest_normal() <= low < high < F64.infinity()) { return }
 
   parts = each(1, 2, 3)
-  edges = edges_of(plan_for(Parameter.logarithmic("x", low, high), parts * steps), "x")
+  edges = edges_of(plan_for([Parameter.logarithmic("x", low, high)], parts * steps, tries: 0), "x")
   expect List.filled_by(steps + 1, k => edges[parts * k]) == series
 }
 
 test "so do the widest of them" {
   (first, last) = each((-323, 308), (-320, -300), (-30, 30))
   dose = Parameter.logarithmic("dose", typed(1, first), typed(1, last))
-  expect edges_of(plan_for(dose, last - first), "dose")
+  expect edges_of(plan_for([dose], last - first, tries: 0), "dose")
     == List.filled_by(last - first + 1, k => typed(1, first + k))
 }
 
@@ -169,7 +147,7 @@ test "any other edge of theirs is within a trillionth" (a: F64, b: F64, count: R
   (low, high) = (min(a.abs(), other), max(a.abs(), other))
   if not (0.0 < low and 1.01 * low + 1e-320 < high < F64.infinity()) { return }
 
-  plan = plan_for(Parameter.logarithmic("x", low, high), count)
+  plan = plan_for([Parameter.logarithmic("x", low, high)], count, tries: 0)
 
   for index, edge in edges_of(plan, "x") {
     power = in_units(low).pow(count - index).mul(in_units(high).pow(index))

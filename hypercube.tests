@@ -1,19 +1,8 @@
 import json
 import random
+import ./helpers { edges_of, numbers_in, plan_for, reloaded }
 import ./model { Kind, RunCount }
-
-fn furnace() -> List<Parameter> {
-  [
-    Parameter.numeric("temperature", 600.0, 900.0),
-    Parameter.logarithmic("cooling rate", 0.01, 100.0),
-    Parameter.categorical("alloy", ["steel", "brass", "bronze"]),
-  ]
-}
-
-fn plan_for(parameters: [Parameter], run_count: Int, seed: Int = 1, tries: Size = 30) -> Plan {
-  var rng = random.new(seed)
-  Plan.new(parameters, run_count, edit rng, tries)
-}
+import ./test/samples { cube, furnace, switches }
 
 test "a plan covers every parameter" (first: Kind, others: [Kind?; 4], count: RunCount, seed: Int) {
   parameters = model.parameters_of(first, others)
@@ -111,10 +100,6 @@ test "no swap brings the closest pair closer" (first: Kind, others: [Kind?; 4], 
   }
 }
 
-fn cube(dimensions: Size) -> List<Parameter> {
-  List.filled_by(dimensions, index => Parameter.numeric("x{index}", 0.0, 1.0))
-}
-
 // With these seeds, the next try offers a swap that leaves a pair less than 1e-7 too close.
 test "a swap that brings the closest pair only slightly closer isn't kept" {
   alloy = Parameter.categorical("alloy", ["steel", "brass", "bronze"])
@@ -138,8 +123,7 @@ test "the new runs of a doubled plan are pushed away from the old ones too" {
 }
 
 test "eight runs of three switches use each combination once" {
-  switches = ["a", "b", "c"].map(name => Parameter.categorical(name, ["on", "off"]))
-  expect plan_for(switches, 8, seed: each(1..=5), tries: 500).spacing() == 1.0
+  expect plan_for(switches(3), 8, seed: each(1..=5), tries: 500).spacing() == 1.0
 }
 
 test "a saved plan doubles just as the original does" (
@@ -151,7 +135,7 @@ test "a saved plan doubles just as the original does" (
   parameters = model.parameters_of(first, others)
   var rng = random.new(seed)
   plan = plan_for(parameters, count, seed).doubled(edit rng, tries: 10)
-  restored = Plan.from_runs(parameters, json.decode<List<Run>>(json.encode(plan.runs())))
+  restored = reloaded(parameters, plan)
   expect restored.runs() == plan.runs() and restored.spacing() == plan.spacing()
 
   var same_rng = copy rng
@@ -242,8 +226,8 @@ test "any bounds are refused or give a sound plan" (
     return
   }
 
-  edges = plan.slice_edges("odd") else panic("it's numeric")
-  numbers = plan.runs().map(run => run.number("odd")).sorted()
+  edges = edges_of(plan, "odd")
+  numbers = numbers_in(plan, "odd").sorted()
   expect edges[0] == low and edges[2 * count] == top
   for slice, number in numbers { expect edges[slice] <= number < edges[slice + 1] }
   expect plan.spacing() is some(spacing) and 0.0 <= spacing <= 2.0.sqrt()

@@ -1,23 +1,11 @@
 // Runs that were saved while the edges were worked out in floats. Users keep these between versions
 // of the package.
 
-import json
 import random
+import ./helpers { numbers_in, rebuilt, reloaded }
 import ./hypercube { Parameter, Plan, Run, Value }
 import ./model { RunCount }
-
-fn rebuilt(parameter: Parameter, numbers: [F64]) -> Plan {
-  runs = numbers.map(x => Run { values: Map.of_pairs([(parameter.name, Value.number(x))]) })
-  Plan.from_runs([parameter], runs)
-}
-
-fn reloaded(parameters: [Parameter], plan: Plan) -> Plan {
-  Plan.from_runs(parameters, json.decode<List<Run>>(json.encode(plan.runs())))
-}
-
-fn numbers_in(plan: Plan, name: Str) -> List<F64> { plan.runs().map(run => run.number(name)) }
-
-fn gap() -> Parameter { Parameter.numeric("gap", 0.1, 0.5) }
+import ./test/samples { gap, rate }
 
 // A copy of the formulas that those versions had. It must never follow a change to the package.
 fn legacy_edges(parameter: Parameter, count: Int) -> List<F64> {
@@ -78,7 +66,7 @@ test "numbers anywhere in the legacy slices of any range load, and only go by th
 
 test "saved rates that only fill the legacy slices still load" {
   rates: List<F64> = [10.0, 20.0, 200.0, 3000.0, 20_000.0]
-  expect numbers_in(rebuilt(Parameter.logarithmic("rate", 1.0, 100_000.0), rates), "rate") == rates
+  expect numbers_in(rebuilt(rate(), rates), "rate") == rates
 }
 
 test "saved gaps that fill neither set of slices are still refused" {

@@ -2,24 +2,9 @@
 
 import json
 import random
+import ./helpers { numbers_in, plan_for, rebuilt, reloaded, typed }
 import ./hypercube { Parameter, Plan, Run }
 import ./model
-
-fn plan_for(parameters: [Parameter], run_count: Int, seed: Int = 1, tries: Size = 30) -> Plan {
-  var rng = random.new(seed)
-  Plan.new(parameters, run_count, edit rng, tries)
-}
-
-fn rebuilt(parameter: Parameter, numbers: [F64]) -> Plan {
-  runs = numbers.map(x => Run { values: Map.of_pairs([(parameter.name, Value.number(x))]) })
-  Plan.from_runs([parameter], runs)
-}
-
-fn reloaded(parameters: [Parameter], plan: Plan) -> Plan {
-  Plan.from_runs(parameters, json.decode<List<Run>>(json.encode(plan.runs())))
-}
-
-fn numbers_in(plan: Plan, name: Str) -> List<F64> { plan.runs().map(run => run.number(name)) }
 
 fn mesh() -> Parameter { Parameter.listed("mesh", [16.0, 32.0, 64.0, 128.0]) }
 
@@ -55,10 +40,6 @@ test "a spacing of 0 shows that a trial is repeated" {
   expect plan_for([mesh()], 5).spacing() == 0.0
 }
 
-fn typed(units: Int, places: Int) -> F64 {
-  "{units}e-{places}".to_float() else panic("it's a number")
-}
-
 type Places = Int where 0 <= it <= 15
 type Digits = Int where 1 <= it <= 15
 type StepCount = Int where 1 <= it <= 9
@@ -73,8 +54,8 @@ test "each step is the number that typing it gives" (
   largest = 10.pow(digits) - 1
   step = 1 + rng.below(min(largest, 2 * largest / count))
   low = each(-largest, largest - count * step, rng.below(2 * largest - count * step + 1) - largest)
-  declared = List.filled_by(count + 1, k => typed(low + k * step, places))
-  parameter = Parameter.stepped("x", declared[0], declared[count], typed(step, places))
+  declared = List.filled_by(count + 1, k => typed(low + k * step, -places))
+  parameter = Parameter.stepped("x", declared[0], declared[count], typed(step, -places))
   plan = reloaded([parameter], plan_for([parameter], count + 1))
   expect numbers_in(plan, "x").sorted().map(x => x.bits()) == declared.map(x => x.bits())
 

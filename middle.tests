@@ -1,22 +1,16 @@
 // How many runs the swaps leave in the middle of the ranges, as a caller sees it.
 
 import random
+import ./helpers { plan_for }
 import ./hypercube { Parameter, Plan }
 import ./model
-
-fn numbers(count: Size) -> List<Parameter> {
-  List.filled_by(count, index => Parameter.numeric("x{index}", 0.0, 1.0))
-}
-
-fn categories(name: Str, count: Size) -> Parameter {
-  Parameter.categorical(name, List.filled_by(count, index => "c{index}"))
-}
+import ./test/samples { categories, cube }
 
 // test/seeds.stet has this for a hundred seeds, and with other numbers of categories.
 test "forty runs of two numbers and ten categories try some middling settings" {
   set_time_limit(120s)
   var rng = random.new(1)
-  runs = Plan.new(numbers(2) + [categories("alloy", 10)], 40, edit rng).runs()
+  runs = Plan.new(cube(2) + [categories("alloy", 10)], 40, edit rng).runs()
   expect runs.count(run => ["x0", "x1"].all(name => 0.25 <= run.number(name) < 0.75)) >= 4
 }
 
@@ -41,7 +35,7 @@ test "swaps leave the middle most of its share, or what chance gave it" (
   seed: Int,
 ) {
   set_time_limit(120s)
-  var ranges = numbers(1 + Int(has_third_range)) + [Parameter.logarithmic("rate", 0.01, 100.0)]
+  var ranges = cube(1 + Int(has_third_range)) + [Parameter.logarithmic("rate", 0.01, 100.0)]
   var parameters = copy ranges
   for index, divider in [first] + others.filter_map(other => other) {
     parameters.push(match divider {
@@ -65,12 +59,9 @@ test "swaps leave the middle most of its share, or what chance gave it" (
 // A square that's 0.3 wide has 3.6 of forty runs as its share.
 test "the runs in the middle don't all keep to its rim" {
   set_time_limit(120s)
-  parameters = numbers(2) + [categories("alloy", each(10, 20))]
+  parameters = cube(2) + [categories("alloy", each(10, 20))]
   total = List
-    .filled_by(10, seed => {
-      var rng = random.new(seed)
-      middling(numbers(2), Plan.new(parameters, 40, edit rng, tries: 2000), 0.15)
-    })
+    .filled_by(10, seed => middling(cube(2), plan_for(parameters, 40, seed, tries: 2000), 0.15))
     .sum()
 
   expect total >= 24

@@ -2,16 +2,10 @@
 
 import json
 import random
+import ./helpers { plan_for, reloaded }
 import ./hypercube { Parameter, Plan, Run, Value }
 import ./model
-
-fn categories(name: Str, count: Size) -> Parameter {
-  Parameter.categorical(name, List.filled_by(count, index => "c{index}"))
-}
-
-fn switches(count: Size) -> List<Parameter> {
-  List.filled_by(count, index => categories("switch {index}", 2))
-}
+import ./test/samples { categories, switches }
 
 fn trial_count(runs: [Run]) -> Int { Set.of(runs.map(run => json.encode(run))).size }
 
@@ -44,22 +38,24 @@ test "a plan that has used every trial still doubles" {
 test "doubling with the seed that made the plan doesn't copy it" {
   parameters = List.filled_by(4, index => Parameter.whole("x{index}", 1, 10))
   for seed in 0..100 {
-    var rng = random.new(seed), same = random.new(seed)
-    saved = json.encode(Plan.new(parameters, 40, edit rng, tries: 0).runs())
-    plan = Plan.from_runs(parameters, json.decode<List<Run>>(saved))
+    var same = random.new(seed)
+    plan = reloaded(parameters, plan_for(parameters, 40, seed, tries: 0))
     expect repeats_in(plan.doubled(edit same, tries: 0)) == 0
   }
 }
 
 type ValueCount = Int where 2 <= it <= 5
-type Kind = categorical | whole | stepped | listed
 
-fn parameter_of(kind: Kind, name: Str, count: Size) -> Parameter {
-  match kind {
-    :categorical => categories(name, count)
-    :whole => Parameter.whole(name, 1, count)
-    :stepped => Parameter.stepped(name, 0.0, 0.5 * F64(count - 1), 0.5)
-    :listed => Parameter.listed(name, List.filled_by(count, index => F64(index * index)))
+// One side of a grid. The model's kinds won't do, since they have fixed values and most have too
+// many.
+type Side = categorical(ValueCount) | whole(ValueCount) | stepped(ValueCount) | listed(ValueCount)
+
+fn Side.named(self, name: Str) -> Parameter {
+  match self {
+    :categorical(count) => categories(name, count)
+    :whole(count) => Parameter.whole(name, 1, count)
+    :stepped(count) => Parameter.stepped(name, 0.0, 0.5 * F64(count - 1), 0.5)
+    :listed(count) => Parameter.listed(name, List.filled_by(count, index => F64(index * index)))
   }
 }
 
@@ -98,16 +94,15 @@ fn can_finish(parameters: [Parameter], runs: [Run], unused: [Run], total: Int) -
 }
 
 test "a small plan's doubling only has a repeat if every doubling would" (
-  first: (Kind, ValueCount),
-  others: [(Kind, ValueCount); 3],
+  first: Side,
+  others: [Side; 3],
   seed: Int,
 ) {
   set_time_limit(120s)
-  var parameters: List<Parameter> = [parameter_of(first.0, "first", first.1)]
-  for index, (kind, count) in others {
-    if all_trials(parameters).size * count <= 27 {
-      parameters.push(parameter_of(kind, "other {index}", count))
-    }
+  var parameters: List<Parameter> = [first.named("first")]
+  for index, side in others {
+    parameter = side.named("other {index}")
+    if all_trials(parameters).size * values_of(parameter).size <= 27 { parameters.push(parameter) }
   }
 
   // Repeats are hardest to avoid when the runs would use nearly every trial.

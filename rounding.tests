@@ -3,32 +3,21 @@
 import json
 import random
 import ./decimals { Digits }
+import ./helpers { numbers_in, rebuilt, reloaded }
 import ./hypercube { Parameter, Plan, Run, Value }
 import ./model { Kind, RunCount }
-
-fn rebuilt(parameter: Parameter, numbers: [F64]) -> Plan {
-  runs = numbers.map(x => Run { values: Map.of_pairs([(parameter.name, Value.number(x))]) })
-  Plan.from_runs([parameter], runs)
-}
-
-fn reloaded(parameters: [Parameter], plan: Plan) -> Plan {
-  Plan.from_runs(parameters, json.decode<List<Run>>(json.encode(plan.runs())))
-}
-
-fn numbers_in(plan: Plan, name: Str) -> List<F64> { plan.runs().map(run => run.number(name)) }
+import ./test/samples { temperature }
 
 fn rounded(parameter: Parameter, numbers: [F64], digits: Int) -> List<F64> {
   numbers_in(rebuilt(parameter, numbers).rounded(digits), parameter.name)
 }
 
-fn temperature() -> Parameter { Parameter.numeric("temperature", 600.0, 900.0) }
-
-fn furnace() -> Plan {
+fn four_temperatures() -> Plan {
   rebuilt(temperature(), [712.3456, 637.891, 861.5049, 790.06])
 }
 
 test "a rounded plan has its own scores, and the first plan is unchanged" {
-  plan = furnace()
+  plan = four_temperatures()
   expect numbers_in(plan.rounded(4), "temperature") == [712.3, 637.9, 861.5, 790.1]
   expect numbers_in(plan.rounded(3), "temperature") == [712.0, 638.0, 862.0, 790.0]
   expect plan.rounded(3).spacing() is some(spacing) and (spacing - 0.24).abs() < 1e-15
@@ -82,7 +71,7 @@ test "the other kinds of parameter aren't rounded" {
 }
 
 test "a rounded plan can be rounded again, saved, loaded and doubled" {
-  plan = furnace().rounded(4)
+  plan = four_temperatures().rounded(4)
   expect plan.rounded(each(4, 15)).runs() == plan.runs()
 
   var rng = random.new(1)
@@ -92,7 +81,7 @@ test "a rounded plan can be rounded again, saved, loaded and doubled" {
 }
 
 test "a count of digits outside 1 to 15 is refused, even with nothing to round" {
-  plan = each(furnace(), rebuilt(Parameter.whole("layers", 2, 6), [3.0]))
+  plan = each(four_temperatures(), rebuilt(Parameter.whole("layers", 2, 6), [3.0]))
   digits = each(0, -1, 16, Int.min_value(), Int.max_value())
   expect plan.rounded(digits) fails :bad_digit_count(digits)
 }
@@ -117,7 +106,7 @@ test "the largest floats don't round to infinity" {
 }
 
 test "a slice with no number that short is refused" {
-  expect furnace().rounded(1) fails :cannot_round("temperature", 1)
+  expect four_temperatures().rounded(1) fails :cannot_round("temperature", 1)
 
   narrow = Parameter.numeric("x", 1.0.nextafter(2.0), 1.000_000_000_000_01)
   expect rounded(narrow, [1.000_000_000_000_005], 15) fails :cannot_round("x", 15)

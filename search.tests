@@ -1,17 +1,8 @@
 import random
-import ./parameter { Parameter }
+import ./helpers { drawn_columns }
 import ./spacing
 
 type RunIndex = Int where 0 <= it < 6
-
-fn drawn(run_count: Size, edit rng: Rng) -> List<Column> {
-  [
-    Column.draw(Parameter.numeric("x", 0.0, 1.0), run_count, edit rng),
-    Column.draw(Parameter.logarithmic("y", 1.0, 50.0), run_count, edit rng),
-    Column.draw(Parameter.numeric("z", -5.0, 5.0), run_count, edit rng),
-    Column.draw(Parameter.categorical("w", ["on", "off"]), run_count, edit rng),
-  ]
-}
 
 // Morris and Mitchell's sum over every pair of six runs, after a swap if a column is given.
 fn total_crowding(columns: [Column], runs: Pair, at: Size?) -> F64 {
@@ -26,7 +17,7 @@ fn total_crowding(columns: [Column], runs: Pair, at: Size?) -> F64 {
 
 test "the column that's chosen leaves the least crowding" (seed: Int, a: RunIndex) {
   var rng = random.new(seed)
-  columns = drawn(6, edit rng)
+  columns = drawn_columns(6, edit rng)
   runs = Pair { a, b: (a + each(1..6)) % 6 }
   middle = Middle.new(columns, 6)
   chosen = total_crowding(columns, runs, best_column(columns, 6, runs, middle))
@@ -41,7 +32,7 @@ test "the smallest plans that a swap can help are searched too" {
   (run_count, fixed) = each((3, 0), (4, 2))
   var rng = random.new(1), improved = 0
   for _ in 0..20 {
-    var columns = drawn(run_count, edit rng)
+    var columns = drawn_columns(run_count, edit rng)
     before = spacing.smallest(columns, run_count)
     improve(edit columns, run_count, fixed, 20, edit rng)
     if spacing.smallest(columns, run_count) != before { improved += 1 }

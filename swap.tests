@@ -1,4 +1,5 @@
 import random
+import ./helpers { drawn_columns }
 import ./model
 import ./parameter { Parameter }
 import ./run { Run }
@@ -6,16 +7,7 @@ import ./spacing
 import ./value { Value }
 
 type RunIndex = Int where 0 <= it < 6
-type ColumnIndex = Int where 0 <= it < 3
-
-fn six_runs(seed: Int) -> List<Column> {
-  var rng = random.new(seed)
-  [
-    Column.draw(Parameter.numeric("x", 0.0, 1.0), 6, edit rng),
-    Column.draw(Parameter.logarithmic("y", 1.0, 50.0), 6, edit rng),
-    Column.draw(Parameter.categorical("z", ["on", "off"]), 6, edit rng),
-  ]
-}
+type ColumnIndex = Int where 0 <= it < 4
 
 fn smallest(columns: [Column]) -> F64 { spacing.smallest(columns, 6) else panic("there are pairs") }
 
@@ -32,7 +24,8 @@ test "a swap is kept just when the closest pair gets no closer" (
   at: ColumnIndex,
   a: RunIndex,
 ) {
-  before = six_runs(seed)
+  var rng = random.new(seed)
+  before = drawn_columns(6, edit rng)
   b = (a + each(1..6)) % 6
   var swapped = copy before, columns = copy before
   swapped[at].swap(a, b)
@@ -43,7 +36,8 @@ test "a swap is kept just when the closest pair gets no closer" (
 }
 
 test "naming the wrong closest pair does no harm" (seed: Int, at: ColumnIndex, a: RunIndex) {
-  var columns = six_runs(seed)
+  var rng = random.new(seed)
+  var columns = drawn_columns(6, edit rng)
   before = smallest(columns)
   _ = try_swap(edit columns, 6, at, Pair { a, b: (a + 1) % 6 }, Pair { a: 0, b: each(1..6) })
   expect smallest(columns) >= before

@@ -1,5 +1,6 @@
 import hypercube { Value }
 import system { FakeLog, FakeStdout }
+import ../test/samples { furnace }
 
 test "the demo prints eighty runs, and the scores of both plans" {
   set_time_limit(120s)
@@ -9,14 +10,6 @@ test "the demo prints eighty runs, and the scores of both plans" {
   expect code == 0
   expect text.count("steel") + text.count("brass") + text.count("bronze") == 80
   expect text.contains("40 runs: spacing 0.2") and text.contains("80 runs: spacing 0.1")
-}
-
-fn furnace() -> List<Parameter> {
-  [
-    Parameter.numeric("temperature", 600.0, 900.0),
-    Parameter.logarithmic("cooling rate", 0.01, 100.0),
-    Parameter.categorical("alloy", ["steel", "brass", "bronze"]),
-  ]
 }
 
 fn printed_lines() -> List<Text> {

@@ -2,10 +2,7 @@
 import hypercube { Parameter, Plan }
 import json
 import random
-
-fn categories(name: Str, count: Size) -> Parameter {
-  Parameter.categorical(name, List.filled_by(count, index => "c{index}"))
-}
+import ./samples { categories, switches }
 
 fn check_doubling(parameters: [Parameter], run_count: Int, trial_count: Int) {
   for seed in 0..100 {
@@ -51,6 +48,6 @@ fn check_middle(category_count: Size) {
 fn main() {
   for category_count in [5, 10, 20] { check_middle(category_count) }
   check_doubling([categories("alloy", 3), Parameter.whole("layers", 1, 5)], 7, 14)
-  check_doubling(List.filled_by(6, index => categories("switch {index}", 2)), 32, 64)
+  check_doubling(switches(6), 32, 64)
   check_doubling([categories("a", 2), categories("b", 2)], 4, 4)
 }
