@@ -41,6 +41,11 @@ test "five slices from 1 to 100,000 start at the powers of ten" {
     == [2.0, 10.0, 100.0, 3000.0, 10_000.0]
 }
 
+test "slices of equal ratio meet at short numbers that aren't powers of ten" {
+  expect edges_of(plan_for([Parameter.logarithmic("x", 0.8, 2.7)], 3), "x") == [0.8, 1.2, 1.8, 2.7]
+  expect edges_of(plan_for([Parameter.logarithmic("x", 4.0, 9.0)], 2), "x") == [4.0, 6.0, 9.0]
+}
+
 // The rest of this file works the edges out in whole numbers of any size.
 
 type Length = Int where 1 <= it <= 17

@@ -33,7 +33,7 @@ test "a run has its values in the declared order, and refuses a wrong name or ki
   expect run.category("temperature") fails :no_category("temperature")
 }
 
-test "only a number has slices" {
+test "a numeric range has slices, and a category or a wrong name has none" {
   plan = plan_for(furnace(), 3)
   expect plan.slice_edges("temperature") == [600.0, 700.0, 800.0, 900.0]
   expect plan.slice_edges("alloy") is none and plan.slice_edges("pressure") is none
@@ -61,6 +61,13 @@ test "a plan that can't be made is refused" {
   expect plan_for(furnace(), each(1 << 48, Int.max_value())) fails :too_many_runs(0xffff_ffff_ffff)
   expect plan_for([], 4) fails :no_parameters
   expect plan_for([Parameter.numeric("x", 1e16, 1e16 + 8.0)], 5) fails :too_narrow("x", 5)
+}
+
+test "a repeated name is reported first, then each parameter in order, and then the count" {
+  (rate, alloy) = (Parameter.logarithmic("rate", 0.0, 1.0), Parameter.categorical("alloy", []))
+  expect plan_for([rate, alloy], 0) fails :not_positive("rate")
+  expect plan_for([alloy, rate], 0) fails :no_categories("alloy")
+  expect plan_for([rate, Parameter.categorical("rate", [])], 0) fails :repeated_name("rate")
 }
 
 test "doubling keeps the runs and the cover" (
@@ -199,6 +206,48 @@ test "scores that were worked out by hand" {
 
   single = plan_of([(0.5, 0.5)])
   expect single.spacing() is none and single.correlation() is none
+}
+
+// Loads runs of a gap, an alloy and a number of layers.
+fn mixed_plan(gaps: (F64, F64), most_layers: Int, rows: [(F64, Text, F64)]) -> Plan {
+  parameters = [
+    Parameter.numeric("gap", gaps.0, gaps.1),
+    Parameter.categorical("alloy", ["steel", "brass"]),
+    Parameter.whole("layers", 1, most_layers),
+  ]
+
+  runs = rows.map(((gap, alloy, layers)) => Run {
+    values: Map.of_pairs([
+      ("gap", Value.number(gap)),
+      ("alloy", Value.category(alloy)),
+      ("layers", Value.number(layers)),
+    ]),
+  })
+
+  Plan.from_runs(parameters, runs)
+}
+
+test "the scores of a plan that mixes the kinds" {
+  plan = mixed_plan((0.1, 0.5), 3, [
+    (0.15, "steel", 1.0),
+    (0.25, "brass", 2.0),
+    (0.35, "steel", 3.0),
+    (0.45, "brass", 3.0),
+  ])
+
+  expect plan.spacing()?.to_fixed(4) == "0.7071" and plan.correlation()?.to_fixed(4) == "0.9439"
+}
+
+test "one run has no scores, and doubling it gives a spacing but no correlation" (seed: Int) {
+  one = mixed_plan((0.0, 1.0), 2, [(0.25, "steel", 2.0)])
+  expect one.spacing() is none and one.correlation() is none
+
+  var rng = random.new(seed)
+  two = one.doubled(edit rng)
+  added = two.run(1)
+  expect 0.5 <= added.number("gap") < 1.0
+  expect added.category("alloy") == "brass" and added.whole_number("layers") == 1
+  expect two.spacing() is not none and two.correlation() is none
 }
 
 test "rounding doesn't take a perfect correlation past 1" {

@@ -2,7 +2,7 @@
 // of the package.
 
 import random
-import ./helpers { numbers_in, rebuilt, reloaded }
+import ./helpers { edges_of, numbers_in, rebuilt, reloaded }
 import ./hypercube { Parameter, Plan, Run, Value }
 import ./model { RunCount }
 import ./test/samples { gap, rate }
@@ -64,9 +64,14 @@ test "numbers anywhere in the legacy slices of any range load, and only go by th
   expect plan.slice_edges("x") == if needs_legacy { edges } else { exact }
 }
 
-test "saved rates that only fill the legacy slices still load" {
+test "saved rates that only fill the legacy slices load, and keep those edges" {
   rates: List<F64> = [10.0, 20.0, 200.0, 3000.0, 20_000.0]
-  expect numbers_in(rebuilt(rate(), rates), "rate") == rates
+  plan = rebuilt(rate(), rates)
+  expect numbers_in(plan, "rate") == rates and edges_of(plan, "rate")[1] == 10.000000000000002
+  expect plan.rounded(1).runs() == plan.runs()
+
+  var rng = random.new(1)
+  expect edges_of(plan.doubled(edit rng), "rate")[2] == 10.000000000000002
 }
 
 test "saved gaps that fill neither set of slices are still refused" {
@@ -108,4 +113,9 @@ test "only the parameter that needs them has the legacy edges, even once doubled
 test "rounding keeps a value in its legacy slice" {
   plan = rebuilt(gap(), [0.15, 0.3, 0.301, 0.45])
   expect numbers_in(plan.rounded(2), "gap") == [0.15, 0.3, 0.31, 0.45]
+}
+
+// The third slice is from 0.30000000000000004 up to 0.4.
+test "rounding is refused if a legacy slice has no number that short" {
+  expect rebuilt(gap(), [0.15, 0.3, 0.35, 0.45]).rounded(1) fails :cannot_round("gap", 1)
 }

@@ -3,6 +3,9 @@ test "each kind of parameter is accepted" {
     Parameter.numeric("angle", -5.0, 5.0),
     Parameter.logarithmic("rate", 1e-6, 1.0),
     Parameter.categorical("alloy", ["steel"]),
+    Parameter.stepped("dial", -0.3, 0.3, 0.1),
+    Parameter.whole("layers", 2, 6),
+    Parameter.listed("mesh", [16.0, 32.0]),
   ])
 }
 

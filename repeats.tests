@@ -44,6 +44,39 @@ test "doubling with the seed that made the plan doesn't copy it" {
   }
 }
 
+fn switched(a: Str, b: Str) -> Run {
+  Run { values: Map.of_pairs([("a", Value.category(a)), ("b", Value.category(b))]) }
+}
+
+test "two switches that were set alike double to the two unused trials, with no swaps" {
+  parameters = ["a", "b"].map(name => Parameter.categorical(name, ["on", "off"]))
+  plan = Plan.from_runs(parameters, [switched("on", "on"), switched("off", "off")])
+  expect plan.spacing() == 2.0.sqrt()
+
+  var rng = random.new(each(0..100))
+  doubled = plan.doubled(edit rng, tries: 0)
+  added = doubled.runs()[2..]
+  expect added.size == 2 and added.has(switched("on", "off")) and added.has(switched("off", "on"))
+  expect doubled.spacing() == 1.0
+}
+
+// How often each alloy that's in use is used, from least to most.
+fn alloy_counts(plan: Plan) -> List<Int> {
+  var counts = Map<Text, Int>()
+  for run in plan.runs() { counts.increment(run.category("alloy")) }
+  counts.values().sorted()
+}
+
+test "five categories are only repeated once doubling has used them all" {
+  set_time_limit(120s)
+  var rng = random.new(each(0..100))
+  four = Plan.new([categories("alloy", 5)], 2, edit rng).doubled(edit rng)
+  expect alloy_counts(four) == [1, 1, 1, 1] and four.spacing() == 1.0
+
+  eight = four.doubled(edit rng)
+  expect alloy_counts(eight) == [1, 1, 2, 2, 2] and eight.spacing() == 0.0
+}
+
 type ValueCount = Int where 2 <= it <= 5
 
 // One side of a grid. The model's kinds won't do, since they have fixed values and most have too
