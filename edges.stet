@@ -3,6 +3,7 @@
 
 import ./decimals { Written }
 import ./geometric { Curve }
+import ./legacy
 import ./linear { Line }
 import ./range { Range }
 
@@ -13,18 +14,26 @@ pub type Edging = exact | legacy
 // What all of a range's edges have in common, which would be slow to work out for each.
 pub type Ruler { range: Range, method: Method }
 
-type Method = floats | linear(Line) | geometric(Curve)
+type Method = legacy | linear(Line) | geometric(Curve) | bad_bounds
 
 pub fn Ruler.new(range: Range, edging: Edging) -> Ruler {
-  // Bounds that aren't finite, or aren't positive on a logarithmic scale, are refused before this.
-  method: Method = match (edging, range.scale, Written.of(range.low), Written.of(range.high)) {
-    (:exact, :linear, some(low), some(high)) => :linear(Line.between(low, high))
-    (:exact, :logarithmic, some(low), some(high)) if low.digits > 0 and high.digits > 0 =>
-      :geometric(Curve.between(low, high))
-    else => :floats
+  method: Method = match edging {
+    :exact => exact_method(range) else :bad_bounds
+    :legacy => :legacy
   }
 
   Ruler { range, method }
+}
+
+// Returns none for bounds that aren't finite, or aren't positive on a logarithmic scale. Those were
+// refused when they were declared, but the prover can't tell that from their digits.
+fn exact_method(range: Range) -> Method? {
+  (low, high) = (try Written.of(range.low), try Written.of(range.high))
+  match range.scale {
+    :linear => Method.linear(Line.between(low, high))
+    :logarithmic if low.digits > 0 and high.digits > 0 => Method.geometric(Curve.between(low, high))
+    :logarithmic => none
+  }
 }
 
 // Returns one of the edges of `count` slices, which are numbered from 0 at the low bound.
@@ -34,9 +43,10 @@ pub fn Ruler.edge(self, index: Int, count: Size) -> F64 {
 
   (top, bottom) = reduced(index, count)
   match @method {
-    :floats => @range.number_at(F64(top) / F64(bottom))
+    :legacy => legacy.number_at(@range, top, bottom)
     :linear(line) => line.number_at(top, bottom)
     :geometric(curve) => curve.number_at(top, bottom)
+    :bad_bounds => F64.nan()  // Slices.cut refuses edges that don't rise.
   }
 }
 

@@ -7,7 +7,8 @@ import ./hypercube { Parameter, Plan, Run, Value }
 import ./model { RunCount }
 import ./test/samples { gap, rate }
 
-// A copy of the formulas that those versions had. It must never follow a change to the package.
+// A copy of the formulas that those versions had. It must never follow a change to the package,
+// even one to legacy.stet.
 fn legacy_edges(parameter: Parameter, count: Int) -> List<F64> {
   :numeric(low, high) | :logarithmic(low, high) = parameter.domain else panic("it's a range")
   is_linear = parameter.domain is :numeric(_, _)

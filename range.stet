@@ -5,8 +5,7 @@ pub type Scale = linear | logarithmic
 // Both bounds are finite, and on a logarithmic scale they're positive.
 pub data Range { scale: Scale, low: F64, high: F64 }
 
-// Returns the number that's this fraction of the way from low to high. Saved runs may rely on the
-// legacy edges that this gives, down to the last bit.
+// Returns the number that's this fraction of the way from low to high.
 pub fn Range.number_at(self, fraction: F64) -> F64 {
   // The first formula of each pair is the more exact, but it overflows on the very widest ranges.
   match @scale {

@@ -61,6 +61,11 @@ test "a range of four floats has room for four slices and no more" (seed: Int) {
   expect sorted_numbers(slices.draw_all(edit rng)) == List.filled_by(4, i => 1.0 + F64(i) * step)
 }
 
+test "a range whose bounds can't be declared isn't cut" {
+  expect cut(0.0, F64.infinity(), 2) is none
+  expect Slices.cut(Range { scale: :logarithmic, low: -4.0, high: -1.0 }, :exact, 2) is none
+}
+
 test "a slice has its lower edge, and not its upper one" {
   slices = cut(10.0, 20.0, 4) else panic("the range is wide")
   found = [9.9, 10.0, 12.4, 12.5, 19.9, 20.0, F64.nan()].map(number => slices.find(:number(number)))
