@@ -10,6 +10,7 @@ import ./axis { are_sound, cover, is_wide_enough, position_in }
 import ./column { Column }
 import ./correlation
 import ./decimals { Digits, typed }
+import ./edges { Edging }
 import ./parameter { are_valid, check_parameters }
 import ./problem
 import ./repeats
@@ -53,7 +54,10 @@ pub fn Plan.new(
       and 1 <= run_count < 1 << 48
       and parameters.all(parameter => is_wide_enough(parameter, :exact, run_count)))
   claim if succeeds { result.run_count == run_count and result.is_for(parameters) }
-  claim if succeeds { result.has_exact_edges() }
+  claim if succeeds {
+    every at in 0..parameters.size { result.edging_at(at) == :exact }
+  }
+
   claim if succeeds {
     result.comes_from(as_drawn(parameters, run_count, old rng), tries)
   }
@@ -63,7 +67,9 @@ pub fn Plan.new(
 
 fn Plan.draw(parameters: [Parameter], run_count: Int, edit rng: Rng) -> Plan fails Problem {
   claim if succeeds { result.run_count == run_count and result.is_for(parameters) }
-  claim if succeeds { result.has_exact_edges() }
+  claim if succeeds {
+    every at in 0..parameters.size { result.edging_at(at) == :exact }
+  }
 
   check_parameters(parameters)
   if run_count < 1 { fail :no_runs }
@@ -98,8 +104,8 @@ pub fn Plan.from_runs(parameters: [Parameter], runs: [Run]) -> Plan fails Proble
 
   claim if succeeds {
     every at, parameter in parameters {
-      result.has_legacy_edges_at(at)
-        == not cover(parameter, :exact, values_named(parameter.name, runs))
+      (result.edging_at(at) == :exact)
+        == cover(parameter, :exact, values_named(parameter.name, runs))
     }
   }
 
@@ -256,13 +262,18 @@ pub spec fn Plan.values_at(self, at: Int) -> [Value] {
   if 0 <= at < @columns.size { @columns[at].values } else { [] }
 }
 
-pub spec fn Plan.has_exact_edges(self) -> Bool {
-  every column in @columns { column.axis.edging() == :exact }
+// Which edges a parameter goes by. Every claim here says it this way.
+internal spec fn Plan.edging_at(self, at: Int) -> Edging {
+  if 0 <= at < @columns.size { @columns[at].axis.edging() } else { :exact }
 }
 
-pub spec fn Plan.has_legacy_edges_at(self, at: Int) -> Bool {
-  0 <= at < @columns.size and @columns[at].axis.edging() == :legacy
+// These two are only kept because they're public, so a caller's own claims may use them.
+
+pub spec fn Plan.has_exact_edges(self) -> Bool {
+  every at in 0..@columns.size { @edging_at(at) == :exact }
 }
+
+pub spec fn Plan.has_legacy_edges_at(self, at: Int) -> Bool { @edging_at(at) == :legacy }
 
 pub spec fn Plan.has_run(self, index: Int, run: Run) -> Bool {
   run.values.size == @columns.size and every column in @columns {

@@ -5,7 +5,7 @@ import random { Rng }
 import ./axis { is_wide_enough, range_of }
 import ./categories { uses_of }
 import ./decimals { Digits, prints_within }
-import ./edges { Edging, edge }
+import ./edges { edge }
 import ./hypercube { Parameter, Plan, Run, Value }
 import ./levels { Levels }
 import ./parameter { are_valid, levels_of }
@@ -49,7 +49,7 @@ pub proof fn edges_are_as_ruled(plan: Plan, parameters: [Parameter], at: Size) {
   require plan.is_for(parameters) and at < parameters.size
   claim if range_of(parameters[at]) is some(range) {
     plan.slice_edges(parameters[at].name) is some(edges) and every index, number in edges {
-      identical(number, edge(range, edging_of(plan, at), index, plan.run_count))
+      identical(number, edge(range, plan.edging_at(at), index, plan.run_count))
     }
   }
 }
@@ -175,7 +175,7 @@ pub proof fn levels_are_evenly_spaced(levels: Levels, k: Size) {
 pub fn double(plan: Plan, parameters: [Parameter], edit rng: Rng, tries: Size) -> Plan {
   proved require plan.is_for(parameters)
   claim succeeds == every at, parameter in parameters {
-    is_wide_enough(parameter, edging_of(plan, at), 2 * plan.run_count)
+    is_wide_enough(parameter, plan.edging_at(at), 2 * plan.run_count)
   }
 
   claim if succeeds {
@@ -183,7 +183,7 @@ pub fn double(plan: Plan, parameters: [Parameter], edit rng: Rng, tries: Size) -
   }
 
   claim if succeeds {
-    every at in 0..parameters.size { edging_of(result, at) == edging_of(plan, at) }
+    every at in 0..parameters.size { result.edging_at(at) == plan.edging_at(at) }
   }
 
   claim if succeeds {
@@ -423,10 +423,6 @@ spec fn closest_runs_are(parameters: [Parameter], runs: [Run], least: F64) -> Bo
   runs_are_apart(parameters, runs, least) and any a in 0..runs.size {
     any b in 0..a { distance_between(parameters, runs[a], runs[b]) == least }
   }
-}
-
-spec fn edging_of(plan: Plan, at: Int) -> Edging {
-  if plan.has_legacy_edges_at(at) { :legacy } else { :exact }
 }
 
 spec fn value_in(plan: Plan, index: Int, name: Text) -> Value? {
