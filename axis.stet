@@ -7,7 +7,7 @@ import ./levels { Levels }
 import ./parameter { Parameter, levels_of }
 import ./problem { Problem }
 import ./range { Range }
-import ./slices { Slices, can_cut, fill }
+import ./slices { Slices, are_one_to_a_slice, can_cut }
 import ./steps { Steps }
 import ./value { Value }
 
@@ -175,25 +175,27 @@ pub spec fn is_wide_enough(parameter: Parameter, edging: Edging, run_count: Int)
   if range_of(parameter) is some(range) { can_cut(range, edging, run_count) } else { true }
 }
 
-// These could be a plan's values for the parameter.
-pub spec fn are_sound(parameter: Parameter, values: [Value]) -> Bool {
-  cover(parameter, :exact, values) or cover(parameter, :legacy, values)
+// Saved runs may have these values for the parameter, with one edging or the other.
+pub spec fn are_loadable(parameter: Parameter, values: [Value]) -> Bool {
+  are_loadable_with(parameter, :exact, values) or are_loadable_with(parameter, :legacy, values)
 }
 
-// The values cover the parameter, when its range, if it has one, is cut with this edging.
-pub spec fn cover(parameter: Parameter, edging: Edging, values: [Value]) -> Bool {
+// The same rule as is_covered_by, worked out from just the declaration, since saved values come
+// with no axis. The edging only matters to a range.
+pub spec fn are_loadable_with(parameter: Parameter, edging: Edging, values: [Value]) -> Bool {
   opaque  // Proofs about a whole plan get lost in the edges if they look inside this.
 
   if parameter.domain is :categorical(names) { return categories.is_balanced(names, values) }
   if levels_of(parameter) is some(levels) { return levels.are_covered_by(values) }
   range_of(parameter) is some(range)
     and can_cut(range, edging, values.size)
-    and fill(range, edging, values)
+    and are_one_to_a_slice(range, edging, values)
 }
 
-pub proof fn Axis.covering_is_sound(self, parameter: Parameter, values: [Value]) {
+// The two ways of stating the rule agree.
+pub proof fn Axis.is_covered_just_when_loadable(self, parameter: Parameter, values: [Value]) {
   require @suits(parameter, values.size)
-  claim @is_covered_by(values) == cover(parameter, @edging(), values)
+  claim @is_covered_by(values) == are_loadable_with(parameter, @edging(), values)
 
   if self is :slices(slices) { slices.depend_only_on_range(values) }
 }

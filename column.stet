@@ -2,7 +2,7 @@
 // slices, categories and levels are claimed of this type.
 
 import random { Rng }
-import ./axis { Axis, Position, are_sound, cover, is_wide_enough }
+import ./axis { Axis, Position, are_loadable, are_loadable_with, is_wide_enough }
 import ./decimals { Digits }
 import ./edges { Edging }
 import ./parameter { Parameter }
@@ -40,13 +40,13 @@ pub fn Column.draw(parameter: Parameter, run_count: Size, edit rng: Rng) -> Colu
 pub fn Column.restore(parameter: Parameter, take values: List<Value>) -> Column fails Problem {
   require values.size >= 1
   proved require parameter.is_usable()
-  claim succeeds == are_sound(parameter, old values)
+  claim succeeds == are_loadable(parameter, old values)
   claim if succeeds {
     identical(result.values, old values) and identical(result.parameter, parameter)
   }
 
   claim if succeeds {
-    (result.axis.edging() == :exact) == cover(parameter, :exact, old values)
+    (result.axis.edging() == :exact) == are_loadable_with(parameter, :exact, old values)
   }
 
   axis = axis_for(parameter, :exact, values) catch problem {
@@ -60,7 +60,7 @@ pub fn Column.restore(parameter: Parameter, take values: List<Value>) -> Column 
 fn axis_for(parameter: Parameter, edging: Edging, values: [Value]) -> Axis fails Problem {
   require values.size >= 1
   proved require parameter.is_usable()
-  claim succeeds == cover(parameter, edging, values)
+  claim succeeds == are_loadable_with(parameter, edging, values)
   claim if succeeds {
     result.suits(parameter, values.size) and result.is_covered_by(values)
   }
@@ -68,7 +68,7 @@ fn axis_for(parameter: Parameter, edging: Edging, values: [Value]) -> Axis fails
   claim if succeeds and result is :slices(slices) { slices.edging == edging }
 
   axis = Axis.new(parameter, edging, values.size)
-  proof axis.covering_is_sound(parameter, values)
+  proof axis.is_covered_just_when_loadable(parameter, values)
   if not axis.accepts(values) {
     if axis is :levels(_) { fail :levels_not_covered(parameter.name) }
     fail :not_covered(parameter.name)

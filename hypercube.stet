@@ -6,7 +6,7 @@ must terminate
 must only panic explicitly
 
 import random { Rng }
-import ./axis { are_sound, cover, is_wide_enough, position_in }
+import ./axis { are_loadable, are_loadable_with, is_wide_enough, position_in }
 import ./column { Column }
 import ./correlation
 import ./decimals { Digits, typed }
@@ -105,7 +105,7 @@ pub fn Plan.from_runs(parameters: [Parameter], runs: [Run]) -> Plan fails Proble
   claim if succeeds {
     every at, parameter in parameters {
       (result.edging_at(at) == :exact)
-        == cover(parameter, :exact, values_named(parameter.name, runs))
+        == are_loadable_with(parameter, :exact, values_named(parameter.name, runs))
     }
   }
 
@@ -121,7 +121,7 @@ pub fn Plan.from_runs(parameters: [Parameter], runs: [Run]) -> Plan fails Proble
       identical(column.parameter, parameters[at])
         and identical(column.values, values_named(parameters[at].name, runs))
         and (column.axis.edging() == :exact)
-          == cover(parameters[at], :exact, values_named(parameters[at].name, runs))
+          == are_loadable_with(parameters[at], :exact, values_named(parameters[at].name, runs))
     }
 
     values = runs.map(run => run.values.get(parameter.name) else never)
@@ -255,7 +255,9 @@ pub spec fn form_a_plan(parameters: [Parameter], runs: [Run]) -> Bool {
       run.values.size == parameters.size
         and every parameter in parameters { run.values.has(parameter.name) }
     })
-    and every parameter in parameters { are_sound(parameter, values_named(parameter.name, runs)) }
+    and every parameter in parameters {
+      are_loadable(parameter, values_named(parameter.name, runs))
+    }
 }
 
 pub spec fn Plan.values_at(self, at: Int) -> [Value] {
@@ -312,9 +314,9 @@ pub proof fn Plan.runs_form_a_plan(self, parameters: [Parameter]) {
   claim form_a_plan(parameters, @runs())
 
   prove every at, parameter in parameters {
-    are_sound(parameter, values_named(parameter.name, @runs()))
+    are_loadable(parameter, values_named(parameter.name, @runs()))
   } by {
-    @columns[at].axis.covering_is_sound(parameter, @columns[at].values)
+    @columns[at].axis.is_covered_just_when_loadable(parameter, @columns[at].values)
   }
 }
 

@@ -200,7 +200,7 @@ pub spec fn can_cut(range: Range, edging: Edging, count: Int) -> Bool {
 }
 
 // Cutting the range into as many slices as there are values leaves one of them in each.
-pub spec fn fill(range: Range, edging: Edging, values: [Value]) -> Bool {
+pub spec fn are_one_to_a_slice(range: Range, edging: Edging, values: [Value]) -> Bool {
   values.size <= 1 << 56
     and values.all(value => is_between(value, range.low, range.high))
     and every slice in 0..values.size {
@@ -249,7 +249,7 @@ pub spec fn share_a_slice(edges: [F64], a: F64, b: F64) -> Bool {
 pub proof fn Slices.depend_only_on_range(self, values: [Value]) {
   require values.size == @count()
   claim can_cut(@range, @edging, values.size)
-    and @are_each_used_once(values) == fill(@range, @edging, values)
+    and @are_each_used_once(values) == are_one_to_a_slice(@range, @edging, values)
 
   prove every slice in 0..values.size {
     @uses_of(slice, values) == values.count(
