@@ -17,6 +17,7 @@
 - Before any swap, each parameter's values are in a random order of their own, and so are the ones that doubling adds, except as it takes to avoid repeated trials.
 - When the runs don't divide evenly among a parameter's categories, or its stepped, whole or listed values, any of them can get a spare run, and each parameter draws its own. With more categories than runs, some go unused.
 - Names and categories are compared exactly.
+- A range of about ten floats can leave none of four runs in its middle half. It then counts as a switch, so the swaps protect the middle of the other ranges.
 - When doubling can't avoid every repeat, it still starts its swaps from as many different trials as it can find.
 - Saved runs don't say which edges they were made with, so each load decides again, for each parameter.
 - A saved run may list its parameters in any order.

@@ -19,21 +19,31 @@ pub type Middle { zones: List<Zone> }
 
 type Zone {
   reach: F64,
-  bounds: Set<Size>,  // The columns that have a value in reach. Categories and switches have none.
-  least: F64,
+  narrowed_by: Set<Size>,  // The columns in which a run has to be within reach, to be in the zone.
+  least: F64,              // Swaps can't take the zone below this many runs.
   runs: Set<Size>,
 }
 
 pub fn Middle.new(columns: [Column], run_count: Size) -> Middle {
   proved require have_size(columns, run_count)
 
-  // Without a category or a switch, every run pushes on the others, and the search is left alone.
-  zones = reaches.map(reach => Zone.empty(columns, run_count, reach))
-  if zones[0].bounds.size == columns.size { return Middle { zones: [] } }
+  // Without a divider, every run pushes on the others, and the search is left alone.
+  if not columns.any(column => is_divider(column)) { return Middle { zones: [] } }
 
-  var middle = Middle { zones }
+  var middle = Middle { zones: reaches.map(reach => Zone.empty(columns, run_count, reach)) }
   for run in 0..run_count { middle.note_move(columns, run) }
   middle
+}
+
+// Whether a column splits the runs into groups that are far apart, and has no middle of its own.
+fn is_divider(column: Column) -> Bool {
+  match column.axis {
+    :categories(_) => true
+    :levels(levels) => levels.count() == 2
+
+    // A range of about ten floats is so coarse that four runs can all be near its ends.
+    :slices(_) => not column.positions.any(position => is_near_halfway(position, reaches[0]))
+  }
 }
 
 // Call this for each run whose values have changed.
@@ -41,7 +51,7 @@ pub fn Middle.note_move(edit self, columns: [Column], run: Size) {
   proved require every column in columns { run < column.positions.size }
 
   for edit zone in @zones {
-    if zone.has(columns, run, run, none) { zone.runs.add(run) } else { zone.runs.swap_remove(run) }
+    if zone.has(columns, run) { zone.runs.add(run) } else { zone.runs.swap_remove(run) }
   }
 }
 
@@ -53,32 +63,45 @@ pub fn Middle.allows(self, columns: [Column], at: Size, runs: Pair) -> Bool {
     if F64(zone.runs.size) > zone.least { return true }
 
     before = Int(zone.runs.has(runs.a)) + Int(zone.runs.has(runs.b))
-    after = Int(zone.has(columns, runs.a, runs.b, at)) + Int(zone.has(columns, runs.b, runs.a, at))
+    after = Int(zone.would_have(columns, runs.a, at, runs.b))
+      + Int(zone.would_have(columns, runs.b, at, runs.a))
     after >= before
   })
 }
 
 fn Zone.empty(columns: [Column], run_count: Size, reach: F64) -> Zone {
-  var bounds = Set<Size>(), share = F64(run_count)
+  var narrowed_by = Set<Size>(), share = F64(run_count)
   for at, column in columns {
+    if is_divider(column) { continue }
+
+    // A column with a few levels may have none in a small zone, and would only keep it empty.
     near = column.positions.count(position => is_near_halfway(position, reach))
     if near > 0 {
-      bounds.add(at)
+      narrowed_by.add(at)
       share *= F64(near) / F64(run_count)
     }
   }
 
-  Zone { reach, bounds, least: (kept_share * share).floor(), runs: Set() }
+  Zone { reach, narrowed_by, least: (kept_share * share).floor(), runs: Set() }
 }
 
-// Whether a run is in the zone, once it has the `other` run's value in the column `swapped`.
-fn Zone.has(self, columns: [Column], run: Size, other: Size, swapped: Size?) -> Bool {
+fn Zone.has(self, columns: [Column], run: Size) -> Bool {
+  proved require every column in columns { run < column.positions.size }
+
+  every at, column in columns { @admits(at, column.positions[run]) }
+}
+
+// Whether a run would be in the zone if it had the `other` run's value in the column `swapped`.
+fn Zone.would_have(self, columns: [Column], run: Size, swapped: Size, other: Size) -> Bool {
   proved require every column in columns { max(run, other) < column.positions.size }
 
   every at, column in columns {
-    is_near_halfway(column.positions[if swapped == at { other } else { run }], @reach)
-      or not @bounds.has(at)
+    @admits(at, column.positions[if at == swapped { other } else { run }])
   }
+}
+
+fn Zone.admits(self, at: Size, position: F64) -> Bool {
+  is_near_halfway(position, @reach) or not @narrowed_by.has(at)
 }
 
 fn is_near_halfway(position: F64, reach: F64) -> Bool { (position - 0.5).abs() <= reach }

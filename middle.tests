@@ -1,8 +1,8 @@
-// How many runs the swaps leave in the middle of the ranges, as a caller sees it.
+// How many runs the swaps leave in the middle of the ranges.
 
 import random
 import ./helpers { plan_for }
-import ./hypercube { Parameter, Plan }
+import ./hypercube { Parameter, Plan, Value }
 import ./model
 import ./test/samples { categories, cube }
 
@@ -65,4 +65,26 @@ test "the runs in the middle don't all keep to its rim" {
     .sum()
 
   expect total >= 24
+}
+
+fn divides(parameter: Parameter) -> Bool {
+  var rng = random.new(1)
+  is_divider(Column.draw(parameter, 4, edit rng))
+}
+
+test divides {
+  categories("x", 1)                      => true
+  categories("x", 5)                      => true
+  Parameter.whole("x", 0, 1)              => true
+  Parameter.stepped("x", 0.0, 0.5, 0.5)   => true
+  Parameter.listed("x", [16.0, 32.0])     => true
+  Parameter.whole("x", 0, 2)              => false
+  Parameter.numeric("x", 0.0, 1.0)        => false
+  Parameter.logarithmic("x", 0.01, 100.0) => false
+}
+
+test "a range with so few floats that no run is in its middle divides the runs too" {
+  narrow = Parameter.logarithmic("x", 1.9999999999999973, 1.9999999999999996)
+  numbers = [1.9999999999999973, 1.9999999999999978, 1.999999999999999, 1.9999999999999991]
+  expect is_divider(Column.restore(narrow, numbers.map(x => Value.number(x))))
 }
