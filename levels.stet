@@ -2,7 +2,7 @@
 // numbered from 0 in rising order.
 
 import random { Rng }
-import ./slices { is_rising }
+import ./rising { is_rising }
 import ./spread
 import ./steps { Steps }
 import ./value { Value }

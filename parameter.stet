@@ -2,7 +2,7 @@
 
 import ./levels { Levels }
 import ./problem { Problem }
-import ./slices { rises }
+import ./rising { rises }
 import ./steps { Steps, by_ones, written_as }
 
 pub type Domain =

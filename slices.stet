@@ -3,7 +3,9 @@
 import random { Rng }
 import ./decimals { Digits, either_side, prints_within }
 import ./edges { Edging, Ruler, doubling_keeps_edge, edge }
+import ./halves { other_half }
 import ./range { Range }
+import ./rising { is_rising, rises }
 import ./value { Value }
 
 // Slice i has the numbers from edges[i] up to, but not including, edges[i + 1]. The edges are kept,
@@ -28,17 +30,6 @@ pub fn Slices.cut(range: Range, edging: Edging, count: Size) -> Slices? {
   ruler = Ruler.new(range, edging)
   edges = List.filled_by(count + 1, index => ruler.edge(index, count))
   if rises(edges) { Slices { range, edging, edges } } else { none }
-}
-
-pub fn rises(edges: [F64]) -> Bool {
-  require edges.size >= 2
-  claim result == is_rising(edges)
-
-  for index in 1..edges.size {
-    if not (edges[index - 1] < edges[index]) { return false }
-  }
-
-  true
 }
 
 pub fn Slices.count(self) -> Size { @edges.size - 1 }
@@ -128,10 +119,6 @@ pub fn Slices.draw_other_halves(self, earlier: [Value], edit rng: Rng) -> List<V
 
   rng.shuffle(edit values)
   values
-}
-
-pub fn other_half(half: Int) -> Int {
-  if half % 2 == 0 { half + 1 } else { half - 1 }
 }
 
 // Returns a number from anywhere in a slice.
@@ -259,12 +246,6 @@ pub proof fn Slices.depend_only_on_range(self, values: [Value]) {
         edge(@range, @edging, slice + 1, values.size),
       )
     )
-  }
-}
-
-pub spec fn is_rising(edges: [F64]) -> Bool {
-  every j in 0..edges.size {
-    every i in 0..j { edges[i] < edges[j] }
   }
 }
 

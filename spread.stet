@@ -4,7 +4,7 @@
 // into r groups of neighbors, and each group gets one of them. A pick is the level that a run has.
 
 import random { Rng }
-import ./slices { other_half }
+import ./halves { other_half }
 
 // Returns a level for each run, in a random order.
 pub fn draw(level_count: Size, run_count: Size, edit rng: Rng) -> List<Int> {
