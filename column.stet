@@ -7,7 +7,7 @@ import ./decimals { Digits }
 import ./edges { Edging }
 import ./parameter { Parameter }
 import ./problem { Problem }
-import ./slices { is_short }
+import ./rounding { is_short, round_all, rounding_of }
 import ./value { Value }
 
 pub type Column {
@@ -95,7 +95,7 @@ pub fn Column.rounded(self, digits: Digits) -> Column fails Problem {
   claim if succeeds { result.is_rounding_of(self, digits) }
 
   :slices(slices) = @axis else return self
-  values = slices.round_all(@values, digits) else fail :cannot_round(@parameter.name, digits)
+  values = round_all(slices, @values, digits) else fail :cannot_round(@parameter.name, digits)
   Column.of(@parameter, @axis, values)
 }
 
@@ -155,7 +155,7 @@ pub spec fn keep(columns: [Column], earlier: [Column], count: Int) -> Bool {
 
 pub spec fn Column.can_round(self, digits: Digits) -> Bool {
   if @axis is :slices(slices) {
-    @values.all(value => slices.rounding_of(value, digits) is not none)
+    @values.all(value => rounding_of(slices, value, digits) is not none)
   } else {
     true
   }
@@ -167,7 +167,7 @@ pub spec fn Column.is_rounding_of(self, earlier: Column, digits: Digits) -> Bool
     and @values.size == earlier.values.size
     and every run, value in @values {
       if @axis is :slices(slices) {
-        identical(slices.rounding_of(earlier.values[run], digits), value)
+        identical(rounding_of(slices, earlier.values[run], digits), value)
           and is_short(value, digits)
       } else {
         identical(value, earlier.values[run])

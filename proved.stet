@@ -9,7 +9,8 @@ import ./edges { edge }
 import ./hypercube { Parameter, Plan, Run, Value }
 import ./levels { Levels }
 import ./parameter { are_valid, levels_of }
-import ./slices { rounded_within, share_a_slice }
+import ./rounding { rounded_within, share_a_slice }
+import ./slices
 import ./spacing { distance_between, runs_are_apart }
 import ./spread
 import ./steps { written_as }

@@ -2,9 +2,8 @@
 
 import json
 import random
-import ./decimals { Digits }
 import ./helpers { numbers_in, rebuilt, reloaded }
-import ./hypercube { Parameter, Plan, Run, Value }
+import ./hypercube { Parameter, Plan, Run }
 import ./model { Kind, RunCount }
 import ./test/samples { temperature }
 

@@ -1,7 +1,6 @@
 // Cuts a numeric range into slices, and draws one number from each.
 
 import random { Rng }
-import ./decimals { Digits, either_side, prints_within }
 import ./edges { Edging, Ruler, doubling_keeps_edge, edge }
 import ./halves { other_half }
 import ./range { Range }
@@ -133,50 +132,6 @@ fn Slices.draw(self, slice: Size, edit rng: Rng) -> Value {
   :number(if @edges[slice] <= number < @edges[slice + 1] { number } else { @edges[slice] })
 }
 
-// Rounds each value within its own slice. Returns none if a slice has no number that short.
-pub fn Slices.round_all(self, values: [Value], digits: Digits) -> List<Value>? {
-  proved require @are_each_used_once(values)
-  claim (result is not none) == values.all(value => @rounding_of(value, digits) is not none)
-  claim if result is some(rounded) {
-    rounded.size == values.size and @are_each_used_once(rounded) and every run, value in rounded {
-      identical(@rounding_of(values[run], digits), value) and is_short(value, digits)
-    }
-  }
-
-  var rounded = List<Value>()
-  for done, value in values {
-    invariant rounded.size == done and rounded.all(earlier => @spans(earlier))
-    invariant every slice in 0..@count() {
-      @uses_of(slice, rounded) == @uses_of(slice, values[..done])
-    }
-
-    // Each value so far has followed the rule.
-    invariant every run, earlier in rounded {
-      identical(@rounding_of(values[run], digits), earlier) and is_short(earlier, digits)
-    }
-
-    rounded.push(try @round(value, digits))
-  }
-
-  rounded
-}
-
-// The nearer number may be in the next slice, which has a run already, or outside the range.
-fn Slices.round(self, value: Value, digits: Digits) -> Value? {
-  proved require @spans(value)
-  claim identical(result, @rounding_of(value, digits))
-  claim if result is some(rounded) { @spans(rounded) and is_short(rounded, digits) }
-  claim if result is some(rounded) {
-    every slice in 0..@count() { @holds(slice, rounded) == @holds(slice, value) }
-  }
-
-  (nearer, further) = either_side(value.as_number(), digits) else return value
-  slice = @find(value)
-  if @find(:number(nearer)) == slice { return Value.number(nearer) }
-  if @find(:number(further)) == slice { return Value.number(further) }
-  none
-}
-
 // The claims are written in terms of these definitions, which are never compiled.
 
 // The range has enough floats that each slice's edges differ.
@@ -203,33 +158,6 @@ pub spec fn are_one_to_a_slice(range: Range, edging: Edging, values: [Value]) ->
 
 pub spec fn is_between(value: Value, low: F64, high: F64) -> Bool {
   value is :number(number) and low <= number < high
-}
-
-pub spec fn is_short(value: Value, digits: Int) -> Bool {
-  value is :number(number) and prints_within(number, digits)
-}
-
-pub spec fn Slices.rounding_of(self, value: Value, digits: Digits) -> Value? {
-  :number(number) = value else return none
-  Value.number(try rounded_within(@edges, number, digits))
-}
-
-// The rule for rounding. A short number stays. Any other becomes the nearer of the two on either
-// side of it, or else the further, so long as it doesn't cross an edge.
-pub spec fn rounded_within(edges: [F64], number: F64, digits: Digits) -> F64? {
-  if prints_within(number, digits) { return number }
-
-  nearer = decimals.nearer(number, digits)
-  further = decimals.further(number, digits)
-  if share_a_slice(edges, number, nearer) { return nearer }
-  if share_a_slice(edges, number, further) { return further }
-  none
-}
-
-pub spec fn share_a_slice(edges: [F64], a: F64, b: F64) -> Bool {
-  any slice in 0..edges.size - 1 {
-    edges[slice] <= a < edges[slice + 1] and edges[slice] <= b < edges[slice + 1]
-  }
 }
 
 // The range, the edging and the count decide the edges, so it doesn't matter how a Slices was made.
