@@ -14,6 +14,21 @@ pub fn Written.of(number: F64) -> Written? {
   Written { digits, exponent }
 }
 
+// How many significant digits it has. Zero has none.
+fn Written.length(self) -> Size {
+  claim result == digits_in(@digits.abs()) and result <= 17
+
+  var left = @digits.abs(), length = 0
+  while left > 0 {
+    decreases left
+
+    left /= 10
+    length += 1
+  }
+
+  length
+}
+
 // Returns the two numbers of this many digits that lie on either side of a number. The nearer is
 // first, or on a tie the one further from zero. Returns none if the number has no more digits than
 // that. Either may be infinite, if it's too large for a float.
@@ -27,24 +42,24 @@ pub fn either_side(number: F64, digits: Digits) -> (F64, F64)? {
     prints_within(first, digits) and prints_within(second, digits)
   }
 
-  (written, exponent) = try number.decimal_digits()
-  spare = length_of(written.abs()) - digits
+  written = try Written.of(number)
+  spare = written.length() - digits
   if spare <= 0 { return none }
 
   prove 1 <= spare <= 16
   prove 10.power(spare) <= 10_000_000_000_000_000
   unit = 10.checked_pow(spare) else never
-  kept = written.abs() / unit
-  inner = typed(written.sign() * kept, exponent + spare, digits)
-  outer = typed(written.sign() * (kept + 1), exponent + spare, digits)
-  if 2 * (written.abs() % unit) < unit { (inner, outer) } else { (outer, inner) }
+  (sign, all) = (written.digits.sign(), written.digits.abs())
+  inner = typed(sign * (all / unit), written.exponent + spare, digits)
+  outer = typed(sign * (all / unit + 1), written.exponent + spare, digits)
+  if 2 * (all % unit) < unit { (inner, outer) } else { (outer, inner) }
 }
 
 // Whether the shortest decimal that prints a number has more significant digits than this.
 fn is_longer(number: F64, digits: Digits) -> Bool {
   claim result == not prints_within(number, digits)
 
-  number.decimal_digits() is some((written, _)) and length_of(written.abs()) > digits
+  Written.of(number) is some(written) and written.length() > digits
 }
 
 // Returns the float that typing units × 10^exponent gives. Nothing is claimed of how that prints,
@@ -55,22 +70,6 @@ pub fn typed(units: Int, exponent: Int, digits: Digits) -> F64 {
   number = F64.from_decimal(units, exponent)
   if is_longer(number, digits) { panic("a number prints with no more digits than were typed") }
   number
-}
-
-// How many digits a whole number has. Zero has none.
-fn length_of(whole: Int) -> Size {
-  require whole < 100_000_000_000_000_000
-  claim result == digits_in(whole) and result <= 17
-
-  var left = whole, length = 0
-  while left > 0 {
-    decreases left
-
-    left /= 10
-    length += 1
-  }
-
-  length
 }
 
 // The claims are written in terms of these definitions, which are never compiled.

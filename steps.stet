@@ -1,6 +1,7 @@
 // Counts a stepped or whole parameter's numbers off exactly, with no rounding from one step to the
 // next.
 
+import ./decimals { Written }
 import ./problem { Problem }
 import ./value { max_whole }
 
@@ -17,16 +18,16 @@ pub fn Steps.stepped(name: Str, low: F64, high: F64, step: F64) -> Steps fails P
   claim succeeds == (written_as(low, high, step) is some(steps) and steps.are_valid())
   claim if succeeds { written_as(low, high, step) == result }
 
-  (low_digits, low_exponent) = low.decimal_digits() else fail :bad_bounds(name)
-  (high_digits, high_exponent) = high.decimal_digits() else fail :bad_bounds(name)
-  (step_digits, step_exponent) = step.decimal_digits() else fail :bad_step(name)
-  places = max(max(0, -step_exponent), max(-low_exponent, -high_exponent))
+  from = Written.of(low) else fail :bad_bounds(name)
+  to = Written.of(high) else fail :bad_bounds(name)
+  stride = Written.of(step) else fail :bad_step(name)
+  places = max(max(0, -stride.exponent), max(-from.exponent, -to.exponent))
   if places > max_places { fail :too_many_places(name) }
 
   steps = Steps {
-    low: with_zeros(low_digits, low_exponent + places) else fail :too_many_digits(name),
-    high: with_zeros(high_digits, high_exponent + places) else fail :too_many_digits(name),
-    step: with_zeros(step_digits, step_exponent + places) else fail :too_many_digits(name),
+    low: with_places(from, places) else fail :too_many_digits(name),
+    high: with_places(to, places) else fail :too_many_digits(name),
+    step: with_places(stride, places) else fail :too_many_digits(name),
     places,
   }
 
@@ -43,14 +44,17 @@ pub fn Steps.whole(name: Str, low: Int, high: Int) -> Steps fails Problem {
   steps
 }
 
-// Writes zeros after some digits. Returns none if that's too many for an Int.
-fn with_zeros(digits: Int, zeros: Size) -> Int? {
-  spec exact = digits * 10.power(zeros)
-  claim (result is not none) == (Int.min_value() <= exact <= Int.max_value())
-  claim if result is some(number) { number == exact }
+// Writes a number to this many decimal places, and leaves out the point. Returns none if that's too
+// long for an Int.
+fn with_places(number: Written, places: Places) -> Int? {
+  require number.exponent + places >= 0
 
-  if digits == 0 { return 0 }
-  digits.checked_mul(try 10.checked_pow(zeros))
+  spec exact = number.digits * 10.power(number.exponent + places)
+  claim (result is not none) == (Int.min_value() <= exact <= Int.max_value())
+  claim if result is some(units) { units == exact }
+
+  if number.digits == 0 { return 0 }
+  number.digits.checked_mul(try 10.checked_pow(number.exponent + places))
 }
 
 fn Steps.check(self, name: Str) fails Problem {
