@@ -1,7 +1,8 @@
 // Changes a doubled plan's new runs until each is a trial that no other run is.
 //
-// Whether that can be done at all is a hard puzzle, so this is a random search that may give up. It
-// only changes values through a Column's methods, which keep every parameter covered.
+// Whether that can be done at all is a hard puzzle, so this is a random search that may give up.
+// Each step takes a run that repeats a trial, and either swaps one of its values with another run
+// or copies one. It only does so through a Column's methods, which keep every parameter covered.
 
 import random { Rng }
 import ./column { Column, keep }
@@ -10,6 +11,12 @@ import ./spacing { have_size }
 // The search gives up after this many steps without gaining a trial. It usually needs far fewer.
 const steps_for_each_run = 2000
 const max_steps = 4_000_000
+
+// Two things take time in proportion to the runs: trying a copy, and winning back a trial that was
+// given up. Each is only offered about this often in as many steps as there are runs, so that the
+// average step costs no more in a large plan than in a small one.
+const copies_per_sweep = 8
+const losses_per_sweep = 8
 
 // The first `fixed` runs are never changed.
 pub fn avoid(edit columns: [Column], run_count: Size, fixed: Size, edit rng: Rng) {
@@ -72,48 +79,64 @@ fn Trials.settle(edit self, run: Size) -> Bool {
   @owners.get_or_insert(@hashes[run], run) == run
 }
 
-// Returns false if no run is left to change, or the search runs out of patience.
+// Takes steps until one more trial is in use. Returns false if no run is left to change, or the
+// search runs out of patience.
 fn Trials.gain_one(edit self, edit columns: [Column], edit rng: Rng) -> Bool {
   proved require columns.size >= 1 and have_size(columns, @hashes.size)
   claim @hashes.size == old @hashes.size and @fixed == old @fixed
   claim have_size(columns, @hashes.size) and keep(columns, old columns, @fixed)
 
-  (before, run_count) = (@owners.size, @hashes.size)
-  patience = min(steps_for_each_run * run_count, max_steps)
+  before = @owners.size
+  patience = min(steps_for_each_run * @hashes.size, max_steps)
   for step in 0..patience {
     if @waiting.is_empty() { return false }
 
-    slot = rng.below(@waiting.size)
-    run = @waiting[slot]
-    at = rng.below(columns.size)
-    if @settle(run) {
-      @waiting.swap_remove(slot)
-    } else if is_due(run_count, edit rng) {
-      @take_spare(edit columns[at], at, run, rng.below(run_count))
-    } else {
-      // Two waiting runs have nothing to lose, but they may need another run's values.
-      other = if rng.chance(0.5) {
-        @waiting[rng.below(@waiting.size)]
-      } else {
-        @fixed + rng.below(run_count - @fixed)
-      }
-
-      // Giving up one trial gets out of a dead end. The second half is for winning it back.
-      may_lose = 2 * step < patience and @owners.size == before and is_due(run_count, edit rng)
-      @swap(edit columns[at], at, run, other, may_lose)
-    }
-
+    // Giving up one trial gets out of a dead end. The second half is for winning it back.
+    can_afford_loss = 2 * step < patience and @owners.size == before
+    @take_step(edit columns, can_afford_loss, edit rng)
     if @owners.size > before { return true }
   }
 
   false
 }
 
-// Spaces out the moves that take time in proportion to the runs, to make or to undo.
-fn is_due(run_count: Size, edit rng: Rng) -> Bool { rng.below(run_count + 16) < 8 }
+// Picks a waiting run, and tries to change one of its values, unless its trial has come free.
+fn Trials.take_step(edit self, edit columns: [Column], can_afford_loss: Bool, edit rng: Rng) {
+  proved require @waiting.size >= 1 and columns.size >= 1 and have_size(columns, @hashes.size)
+  claim @hashes.size == old @hashes.size and @fixed == old @fixed
+  claim have_size(columns, @hashes.size) and keep(columns, old columns, @fixed)
 
-// Moves a spare run to the value that another run has, if the parameter's rule allows it.
-fn Trials.take_spare(edit self, edit column: Column, at: Size, run: Size, other: Size) {
+  slot = rng.below(@waiting.size)
+  (run, at) = (@waiting[slot], rng.below(columns.size))
+  if @settle(run) {
+    @waiting.swap_remove(slot)
+  } else if @happens(copies_per_sweep, edit rng) {
+    @try_copy(edit columns[at], at, run, rng.below(@hashes.size))
+  } else {
+    other = @pick_partner(edit rng)
+    may_lose = can_afford_loss and @happens(losses_per_sweep, edit rng)
+    @try_swap(edit columns[at], at, run, other, may_lose)
+  }
+}
+
+// Is true about this many times in as many steps as there are runs. The 2 × per_sweep keeps that to
+// under half of the steps, so that a small plan still makes plain swaps.
+fn Trials.happens(self, per_sweep: Size, edit rng: Rng) -> Bool {
+  rng.below(@hashes.size + 2 * per_sweep) < per_sweep
+}
+
+// Returns a new run to swap with. Two waiting runs have nothing to lose, but they may need another
+// run's values.
+fn Trials.pick_partner(self, edit rng: Rng) -> Size {
+  proved require @waiting.size >= 1
+  claim @fixed <= result < @hashes.size
+
+  if rng.chance(0.5) { return @waiting[rng.below(@waiting.size)] }
+  @fixed + rng.below(@hashes.size - @fixed)
+}
+
+// Gives a waiting run the value that another run has, if the parameter is still covered then.
+fn Trials.try_copy(edit self, edit column: Column, at: Size, run: Size, other: Size) {
   proved require column.values.size == @hashes.size and run < @hashes.size and other < @hashes.size
   claim column.values.size == @hashes.size and column.keeps(old column, run)
 
@@ -125,7 +148,14 @@ fn Trials.take_spare(edit self, edit column: Column, at: Size, run: Size, other:
 }
 
 // Swaps a waiting run's value with another new run's, if that loses no trial or `may_lose` is set.
-fn Trials.swap(edit self, edit column: Column, at: Size, run: Size, other: Size, may_lose: Bool) {
+fn Trials.try_swap(
+  edit self,
+  edit column: Column,
+  at: Size,
+  run: Size,
+  other: Size,
+  may_lose: Bool,
+) {
   proved require column.values.size == @hashes.size and run < @hashes.size
   proved require @fixed <= other < @hashes.size
   claim column.values.size == @hashes.size and column.keeps(old column, min(run, other))
