@@ -4,9 +4,13 @@
 // A count of significant digits, up to as many as a float is sure to keep.
 pub type Digits = Int where 1 <= it <= 15
 
-// The number digits × 10^exponent.
+// F64.decimal_digits promises an exponent no further from zero than this.
+pub const max_exponent = 400
+
+// The number digits × 10^exponent. No float needs more than 17 digits.
 pub data Written { digits: Int, exponent: Int }
-  where -100_000_000_000_000_000 < digits < 100_000_000_000_000_000 and -400 <= exponent <= 400
+  where -100_000_000_000_000_000 < digits < 100_000_000_000_000_000
+    and -max_exponent <= exponent <= max_exponent
 
 // Returns the shortest decimal that prints a number, or none if it isn't finite.
 pub fn Written.of(number: F64) -> Written? {
