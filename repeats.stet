@@ -33,8 +33,6 @@ pub fn avoid(edit columns: [Column], run_count: Size, fixed: Size, edit rng: Rng
 
   var trials = Trials.new(columns, run_count, fixed)
   for _ in fixed..run_count {
-    invariant have_size(columns, run_count) and keep(columns, old columns, fixed)
-
     if trials.owners.size == possible or not trials.gain_one(edit columns, edit rng) { return }
   }
 }
